@@ -156,12 +156,12 @@ fn Lock.carry(self, trip: Trip, take baton: Baton) -> Errand {
 
 fn Lock.plan_visit(self, trip: Trip, last_holder: Core) -> Visit {
   depth = trip.depth
+  :from_below(left_waiters) = trip.arrival else return Visit { home: none }
   if @queue(depth, trip.core) != @queue(depth, last_holder) { return Visit { home: none } }
 
-  // Coming down, the baton is back among the last holder's groups only if no queue above had anyone
-  // else, so no limit applies.
+  // The way up puts the last holder's groups at the back of every queue. So the baton only comes
+  // back down to one of them if nobody outside it was waiting, and then no limit applies.
   home = @member(depth, last_holder)
-  :from_below(left_waiters) = trip.arrival else return Visit { home }
   is_barred = trip.barred is some(level) and depth > level
   eligible: Eligible = if depth == 0 { :anyone } else if is_barred { :nobody } else { :others }
   Visit { home, is_home_waiting: left_waiters, eligible }

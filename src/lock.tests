@@ -66,3 +66,227 @@ test "the lock passes over a group whose only waiter timed out" {
     expect lock.join(2) == 2
   }
 }
+
+// The rest of this file runs the lock's real steps in every possible order. Threads ask again and
+// again, and may give up at any moment. That has finitely many states, so the search is complete.
+
+// A waiter `is_owed` the next turn's fairness if it was already waiting when the last turn ended.
+type Thread = idle | joining(Errand) | waiting(is_owed: Bool) | holding(Baton) | releasing(Errand)
+
+// `streaks` has the consecutive turns of `last_holder`'s groups, counted as far as their limits.
+type World { queues: List<Queue>, threads: List<Thread>, last_holder: Core, streaks: List<Int> }
+
+// Each group is given as a list of its cores, so the rules don't depend on the code's arithmetic.
+type Setup { lock: Lock, cores: List<Core>, groups: List<List<List<Core>>>, limits: List<Count> }
+
+fn Setup.are_together(self, level: Size, a: Core, b: Core) -> Bool {
+  @groups[level].any(group => group.has(a) and group.has(b))
+}
+
+fn World.advance(edit self, setup: Setup, index: Size) {
+  core = setup.cores[index]
+  lock = setup.lock
+  thread = replace(edit @threads[index], :idle)
+  if thread is :holding(_) {
+    for edit other in @threads {
+      if other is :waiting(_) { other = :waiting(true) }
+    }
+  }
+
+  next: Thread = with Queues = edit @queues {
+    match take thread {
+      :idle => :joining(lock.step(core, :enlist(lock.leaf_depth())))
+      :joining(errand) => :joining(lock.step(core, errand))
+      :waiting(_) => match lock.stop_waiting(core) {
+        some(baton) => :holding(baton)
+        none => :idle
+      }
+      :holding(baton) => :releasing(lock.step(core, lock.end_turn(core, baton)))
+      :releasing(errand) => :releasing(lock.step(core, errand))
+    }
+  }
+
+  // Whoever is told to wake a successor is told the right one.
+  if next is :joining(:done(some(successor))) | :releasing(:done(some(successor))) {
+    expect @offered_core() == successor
+  }
+
+  if next is :holding(_) { @begin_turn(setup, core) }
+  @threads[index] = match take next {
+    :joining(:done(_)) => :waiting(false)
+    :releasing(:done(_)) => :idle
+    other => other
+  }
+}
+
+fn World.begin_turn(edit self, setup: Setup, core: Core) {
+  expect not @threads.any(thread => thread is :holding(_))
+  for level, limit in setup.limits {
+    streak = if setup.are_together(level, core, @last_holder) { @streaks[level] + 1 } else { 1 }
+    for index, thread in @threads {
+      if thread is :waiting(true) and not setup.are_together(level, core, setup.cores[index]) {
+        expect streak <= limit
+      }
+    }
+
+    @streaks[level] = min(streak, limit)
+  }
+
+  @last_holder = core
+}
+
+fn World.offered_core(self) -> Core? {
+  for queue in @queues {
+    if queue.baton is :offered(core, _) { return core }
+  }
+
+  none
+}
+
+// Once every call has returned, the lock is held, or offered to a waiter, or free with nobody
+// waiting.
+fn World.expect_nobody_is_forgotten(self, setup: Setup) {
+  if @threads.any(thread => thread is :joining(_) | :releasing(_) | :holding(_)) { return }
+  if @offered_core() is some(core) {
+    expect setup.cores.find(core) is some(index) and @threads[index] is :waiting(_)
+  } else {
+    expect @queues[0].baton is :resting(_) and @threads.all(thread => thread is :idle)
+  }
+}
+
+// Returns the number of states.
+fn explore(setup: Setup, sidelining: Sidelining? = none) -> Int {
+  start = World {
+    queues: setup.lock.new_queues(sidelining),
+    threads: List.filled_by(setup.cores.size, _ => Thread.idle),
+    last_holder: 0,
+    streaks: List.filled(setup.limits.size, 0),
+  }
+
+  var seen = Set<Text>(), pending: List<World> = [start]
+  while pending.pop() is some(world) {
+    world.expect_nobody_is_forgotten(setup)
+    for index in 0..setup.cores.size {
+      var next = world.forged()
+      next.advance(setup, index)
+      if seen.add(next.key()) { pending.push(next) }
+    }
+  }
+
+  seen.size
+}
+
+// Branching the search takes a copy of the baton, which only this module could make.
+fn Baton.forged(self) -> Baton { Baton { last_holder: @last_holder, turns_left: @turns_left } }
+
+fn Errand.forged(self) -> Errand {
+  match self {
+    :enlist(depth) => :enlist(depth)
+    :survey(depth, baton) => :survey(depth, baton.forged())
+    :carry(trip, baton) => :carry(trip, baton.forged())
+    :done(successor) => :done(successor)
+  }
+}
+
+fn World.forged(self) -> World {
+  queues = @queues.map(queue => {
+    baton: Whereabouts = match queue.baton {
+      :elsewhere => :elsewhere
+      :lent => :lent
+      :offered(core, held) => :offered(core, held.forged())
+      :resting(held) => :resting(held.forged())
+    }
+
+    Queue { is_leaf: queue.is_leaf, waiters: queue.waiters, baton }
+  })
+
+  threads: List<Thread> = @threads.map(thread => match thread {
+    :idle => Thread.idle
+    :joining(errand) => :joining(errand.forged())
+    :waiting(is_owed) => :waiting(is_owed)
+    :holding(baton) => :holding(baton.forged())
+    :releasing(errand) => :releasing(errand.forged())
+  })
+
+  World { queues, threads, last_holder: @last_holder, streaks: @streaks }
+}
+
+fn Baton.key(self) -> Text { "{@last_holder}{@turns_left}" }
+
+fn Errand.key(self) -> Text {
+  match self {
+    :enlist(depth) => "e{depth}"
+    :survey(depth, baton) => "s{depth},{baton.key()}"
+    :carry(trip, baton) =>
+      "c{trip.depth},{trip.core}{trip.arrival}{trip.barred else -1},{baton.key()}"
+    :done(_) => panic("a finished errand is dropped")
+  }
+}
+
+fn World.key(self) -> Text {
+  var key = "{@last_holder}{@streaks}"
+  for queue in @queues {
+    key.add("{queue.waiters.active}{queue.waiters.passive}{queue.waiters.overtakes}")
+    key.add(match queue.baton {
+      :elsewhere => "e"
+      :lent => "l"
+      :offered(core, baton) => "o{core},{baton.key()}"
+      :resting(baton) => "r{baton.key()}"
+    })
+  }
+
+  for thread in @threads {
+    key.add(match thread {
+      :idle => " i"
+      :joining(errand) => " j{errand.key()}"
+      :waiting(is_owed) => " w{Int(is_owed)}"
+      :holding(baton) => " h{baton.key()}"
+      :releasing(errand) => " r{errand.key()}"
+    })
+  }
+
+  key
+}
+
+const two_pairs: List<List<List<Core>>> = [[[0, 1], [2, 3]]]
+
+const two_sockets_of_pairs: List<List<List<Core>>> = [
+  [[0, 1, 2, 3], [4, 5, 6, 7]],
+  [[0, 1], [2, 3], [4, 5], [6, 7]],
+]
+
+fn setup_of(
+  counts: [CoreCount],
+  groups: [List<List<Core>>],
+  limits: [Count],
+  cores: [Core],
+) -> Setup {
+  Setup {
+    lock: lock_of(counts, limits),
+    cores: copy cores,
+    groups: copy groups,
+    limits: copy limits,
+  }
+}
+
+test "every order: one queue, with a passive list" {
+  setup = setup_of([4], [], [], [0, 1, 2, 3])
+  expect explore(setup, Sidelining { active: 1, rotate: 2 }) > 1_000
+}
+
+test "every order: two pairs, with passive lists" {
+  set_time_limit(120s)
+  setup = setup_of([2, 2], two_pairs, [2], [0, 1, 2, 3])
+  expect explore(setup, Sidelining { active: 1, rotate: 1 }) > 100_000
+}
+
+test "every order: three threads in three levels" {
+  set_time_limit(120s)
+  cores: List<Core> = each([0, 1, 2], [0, 1, 4], [0, 2, 4])
+  expect explore(setup_of([2, 2, 2], two_sockets_of_pairs, [3, 2], cores)) > 10_000
+}
+
+test "every order: a thread with a rival at each distance" {
+  set_time_limit(300s)
+  expect explore(setup_of([2, 2, 2], two_sockets_of_pairs, [2, 1], [0, 1, 2, 4])) > 100_000
+}
