@@ -1,0 +1,88 @@
+// Keeps real threads to the simulated machine's time, in nanoseconds. The clock stands still while
+// any thread runs, and jumps to the earliest alarm once they're all asleep. So a wait measures the
+// machine that was described, however few processors the host has and however busy they are.
+//
+// Threads that are due at the same instant run side by side, in whatever order the host picks.
+import tasks
+import ./hierarchy { Core }
+
+pub locked port Pacer = Timeline { now, suspend, is_running, rouse, retire }
+
+const bells = tasks.Notify.new()
+
+// A thread that's roused while it's still running doesn't go to sleep the next time that it tries.
+type Thread = running | roused | asleep(alarm: Int?) | absent
+
+// `threads` has an item for each core.
+pub type Timeline { time: Int = 0, threads: List<Thread>, running_count: Size }
+
+// Starts at 0, with a running thread on each of these cores.
+pub fn Timeline.new(cores: [Core]) -> Timeline {
+  core_count = 1 + (cores.max() else panic("a trial has a thread"))
+  threads =
+    List<Thread>.filled_by(core_count, core => if cores.has(core) { :running } else { :absent })
+  Timeline { threads, running_count: cores.size }
+}
+
+pub fn sleep(core: Core, nanos: Int) { wait_until(core, Pacer.now() + nanos, () => false) }
+
+// Returns at the deadline, or once `is_ready`. Whoever makes that true has to call `Pacer.rouse`.
+pub fn wait_until(core: Core, deadline: Int?, is_ready: fn() -> Bool) {
+  while not is_ready() {
+    if deadline is some(time) and Pacer.now() >= time { return }
+    Pacer.suspend(core, deadline)
+    if not bells.derive(core).wait_until(() => Pacer.is_running(core)) {
+      panic("nothing cancels a trial's threads")
+    }
+  }
+}
+
+fn Timeline.now(self) -> Int { @time }
+
+fn Timeline.is_running(self, core: Core) -> Bool { @threads[core] is :running | :roused }
+
+fn Timeline.suspend(edit self, core: Core, alarm: Int?) {
+  if @threads[core] is :roused { @threads[core] = :running } else { @stop(core, :asleep(alarm)) }
+}
+
+fn Timeline.rouse(edit self, core: Core) {
+  match @threads[core] {
+    :asleep(_) => @resume(core)
+    :running => @threads[core] = :roused
+    :roused | :absent => {}
+  }
+}
+
+// Each thread calls this when it has finished.
+fn Timeline.retire(edit self, core: Core) { @stop(core, :absent) }
+
+fn Timeline.resume(edit self, core: Core) {
+  @threads[core] = :running
+  @running_count += 1
+  bells.derive(core).wake_all()
+}
+
+fn Timeline.stop(edit self, core: Core, state: Thread) {
+  @threads[core] = state
+  @running_count -= 1
+  if @running_count > 0 { return }
+
+  earliest = @earliest_alarm() else {
+    if @threads.all(thread => thread is :absent) { return }
+    panic("the lock left a waiter asleep, with nobody to wake it")
+  }
+
+  @time = earliest
+  for due in 0..@threads.size {
+    if @threads[due] == :asleep(earliest) { @resume(due) }
+  }
+}
+
+fn Timeline.earliest_alarm(self) -> Int? {
+  var earliest: Int? = none
+  for thread in @threads {
+    if thread is :asleep(some(alarm)) { earliest = min(alarm, earliest else alarm) }
+  }
+
+  earliest
+}

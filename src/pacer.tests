@@ -1,0 +1,44 @@
+import cores
+
+type Diary { entries: List<(Int, Core)> = [] }
+
+fn Diary.write(edit self, time: Int, core: Core) { @entries.push((time, core)) }
+
+fn Diary.read(self) -> List<(Int, Core)> { @entries }
+
+locked port Notes = Diary { write, read }
+
+with Pacer = Timeline.new([0, 1, 2]), Notes = Diary {}
+
+test "threads wake in the order of their alarms, exactly on time" {
+  simulate(only: [], () => cores.each(3, core => {
+    for _ in 0..2 {
+      sleep(core, [70, 30, 50][core])
+      Notes.write(Pacer.now(), core)
+    }
+
+    Pacer.retire(core)
+  }))
+
+  expect Notes.read() == [(30, 1), (50, 2), (60, 1), (70, 0), (100, 2), (140, 0)]
+}
+
+test "a wait ends when it's roused, even as it begins, or else at its deadline" {
+  delay = each(0, 25)
+  simulate(only: [], () => cores.each(3, core => {
+    match core {
+      0 => sleep(core, delay)
+      1 => wait_until(core, none, () => not Notes.read().is_empty())
+      else => wait_until(core, 40, () => false)
+    }
+
+    Notes.write(Pacer.now(), core)
+    if core == 0 {
+      for other in 1..3 { Pacer.rouse(other) }
+    }
+
+    Pacer.retire(core)
+  }))
+
+  expect Notes.read() == [(delay, 0), (delay, 1), (40, 2)]
+}
