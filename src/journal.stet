@@ -1,0 +1,57 @@
+// The record of a trial: who had each turn, how long they waited, and which lines they wrote.
+import random
+import ./caches { Caches, Line }
+import ./description { Description, Region }
+import ./hierarchy { Core }
+
+// A thread's wish for one turn. It first asked at `asked_ns`, and joined the queue for the last
+// time at `queued_ns`, after `timeouts` attempts had given up.
+pub data Request { core: Core, asked_ns: Int, queued_ns: Int, timeouts: Size }
+
+pub data Turn { request: Request, began_ns: Int, transfer_ns: Int }
+
+// A timeout doesn't restart the wait, so giving up often can't make a setting look fair.
+pub fn Turn.wait_ns(self) -> Int { @began_ns - @request.asked_ns }
+
+// Lines are drawn here and not by the threads, so every trial's nth turn writes the same ones.
+pub type Journal {
+  pub readonly caches: Caches,
+  pub readonly turns: List<Turn>,
+  regions: List<Region>,
+  rng: random.Rng,
+}
+  claim @turns.sum(turn => turn.transfer_ns) == @caches.cost_ns
+
+pub fn Journal.new(description: Description) -> Journal {
+  Journal {
+    caches: Caches.new(description.hierarchy, description.levels.map(level => level.transfer_ns)),
+    turns: [],
+    regions: description.workload.data,
+    rng: random.new(description.workload.seed),
+  }
+}
+
+// Records a turn and its writes, and returns how long its lines take to arrive, one after another.
+pub fn Journal.add_turn(edit self, request: Request, began_ns: Int) -> Int {
+  claim @turns == old @turns + [Turn { request, began_ns, transfer_ns: result }]
+
+  cost_before = @caches.cost_ns
+  for line in draw_lines(@regions, edit @rng) { @caches.touch(request.core, line) }
+  transfer_ns = @caches.cost_ns - cost_before
+  @turns.push(Turn { request, began_ns, transfer_ns })
+  transfer_ns
+}
+
+// Regions lie one after another, and a run of lines wraps around at the end of its region.
+fn draw_lines(regions: [Region], edit rng: random.Rng) -> List<Line> {
+  var lines = List<Line>(), base = 0
+  for region in regions {
+    first = rng.below(region.lines)
+    for offset in 0..region.touched { lines.push(base + (first + offset) % region.lines) }
+    base += region.lines
+  }
+
+  lines
+}
+
+pub fn Journal.timeouts(self) -> Int { @turns.sum(turn => turn.request.timeouts) }

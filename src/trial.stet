@@ -1,0 +1,87 @@
+// Runs the workload once, with a real thread for each core, on the simulated machine's time.
+import cores
+import random
+import ./description { Description, Workload }
+import ./hierarchy { Core, max_cores }
+import ./journal { Journal, Request }
+import ./lock { Baton, Lock, Queues }
+import ./pacer { Pacer, Timeline }
+import ./policy { Policy }
+import ./referee { Referee }
+
+pub data Trial { policy: Policy, journal: Journal }
+
+// Threads share one supply of requests, and see each through. So every trial has the same number of
+// turns, all threads compete until the end, and a starved thread's wait is still counted.
+port Books {
+  take_request() -> Bool
+  add_turn(request: Request, began_ns: Int) -> Int
+}
+
+locked type Ledger { requests_left: Size, journal: Journal }
+
+Ledger is Books {
+  fn take_request(edit self) -> Bool {
+    if @requests_left == 0 { return false }
+    @requests_left -= 1
+    true
+  }
+
+  fn add_turn(edit self, request: Request, began_ns: Int) -> Int {
+    @journal.add_turn(request, began_ns)
+  }
+}
+
+pub fn run(description: Description, policy: Policy) -> Trial {
+  workload = description.workload
+  lock = policy.new_lock(description.hierarchy)
+  watch = policy.new_watch(description.hierarchy)
+  timeline = Timeline.new(description.cores)
+  var queues = lock.new_queues(policy.sidelining)
+  var ledger = Ledger { requests_left: workload.turns, journal: Journal.new(description) }
+  with Queues = edit queues, Books = edit ledger, Referee = watch, Pacer = timeline {
+    cores.each(description.cores.size, thread => work(lock, workload, description.cores[thread]))
+  }
+
+  Trial { policy, journal: take ledger.journal }
+}
+
+fn work(lock: Lock, workload: Workload, core: Core) {
+  var rng = random.new(i128(workload.seed) * (max_cores + 1) + core + 1)
+  loop {
+    think(workload, core, edit rng)
+    if not Books.take_request() { break }
+
+    (baton, request) = acquire(lock, workload, core, edit rng)
+    Referee.begin_turn(core)
+    transfer_ns = Books.add_turn(request, Pacer.now())
+    pacer.sleep(core, workload.hold_ns + transfer_ns)
+    Referee.end_turn()
+    if lock.release(core, baton) is some(successor) { Pacer.rouse(successor) }
+  }
+
+  Pacer.retire(core)
+}
+
+fn acquire(lock: Lock, workload: Workload, core: Core, edit rng: random.Rng) -> (Baton, Request) {
+  asked_ns = Pacer.now()
+  var timeouts = 0
+  loop {
+    queued_ns = Pacer.now()
+    if lock.join(core) is some(successor) { Pacer.rouse(successor) }
+    Referee.begin_wait(core)
+    deadline = workload.patience_ns.map(patience => queued_ns + patience)
+    pacer.wait_until(core, deadline, () => lock.is_offered(core))
+    Referee.end_wait(core)
+    if lock.stop_waiting(core) is some(baton) {
+      return (baton, Request { core, asked_ns, queued_ns, timeouts })
+    }
+
+    timeouts += 1
+    think(workload, core, edit rng)
+  }
+}
+
+fn think(workload: Workload, core: Core, edit rng: random.Rng) {
+  pacer.sleep(core, rng.below(2 * workload.think_ns + 1))
+}

@@ -1,0 +1,68 @@
+import ./description
+import ./wait_list { Sidelining }
+
+const small: [u8] = embed "../examples/small.json"
+
+// Works out the cost again from the order alone, with the small machine's shape written out.
+fn plain_cost(journal: Journal) -> Int {
+  touches = journal.caches.touches
+  var cost = 0
+  for index, touch in touches {
+    previous = touches[..index].last_where(earlier => earlier.line == touch.line) else continue
+    (from, to) = (previous.core, touch.core)
+    cost += if from / 6 != to / 6 {
+      100
+    } else if from / 3 != to / 3 {
+      30
+    } else if from != to {
+      10
+    } else {
+      0
+    }
+  }
+
+  cost
+}
+
+test "in any order of threads, turns don't overlap, and cost what their order says" {
+  policy = each(
+    Policy {},
+    Policy { limits: [4, 2] },
+    Policy { limits: [9, 9], sidelining: Sidelining { active: 1, rotate: 3 } },
+  )
+
+  // With no time to think, threads arrive, time out and hand over at the same instants.
+  source = each(copy small, small.replace(`"think_ns": 20`, `"think_ns": 0`).replace("900", "150"))
+  journal = simulate(only: [], () => run(description.parse(source), policy)).journal
+  turns = journal.turns
+  expect turns.size == 40 and journal.caches.touches.size == 80
+  expect journal.caches.cost_ns == plain_cost(journal)
+  for index, turn in turns {
+    expect turn.request.asked_ns <= turn.request.queued_ns <= turn.began_ns
+    expect journal.caches.touches[2 * index..2 * index + 2].all(
+      touch => touch.core == turn.request.core
+    )
+    if turns.get(index + 1) is some(next) {
+      // The next turn begins the moment that the lock is free and its thread is there.
+      expect next.began_ns == max(turn.began_ns + 50 + turn.transfer_ns, next.request.queued_ns)
+    }
+  }
+}
+
+test "a wait goes on through its timeouts" {
+  journal = run(description.parse(small.replace("900", "60")), Policy { limits: [8, 8] }).journal
+  expect journal.timeouts() > 0
+  for turn in journal.turns {
+    expect turn.began_ns - turn.request.queued_ns <= 60
+    expect turn.wait_ns() >= 60 * turn.request.timeouts
+  }
+}
+
+test "a lone thread never waits, and moves nothing" {
+  journal = run(description.parse(small.replace("0, 1, 2, 3, 6, 9", "7")), Policy {
+    limits: [1, 1],
+  }).journal
+
+  expect journal.turns.size == 40 and journal.turns.all(turn => turn.wait_ns() == 0)
+  expect journal.caches.cost_ns == 0
+}
