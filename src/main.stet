@@ -3,9 +3,11 @@ import cli
 import io
 import system
 import ./description { Description }
-import ./options { Command, Stress }
+import ./options { Command, Run, Stress }
 import ./policy { Policy }
+import ./report
 import ./stress
+import ./trial
 
 const exit_bad_input = 2
 const exit_lost_output = 3
@@ -15,6 +17,7 @@ type Failure = bad_input(Text) | lost_output(Text)
 fn main() -> u8 {
   command = cli.read<Command>("nearby") catch e { return cli.report(e) }
   match command {
+    :run(file, flags) => run_once(file.path(), flags)
     :stress(file, flags) => run_stress(file.path(), flags)
   } catch failure {
     return match failure {
@@ -26,19 +29,19 @@ fn main() -> u8 {
   0
 }
 
+fn run_once(file: Path, flags: Run) {
+  description = load(file)
+  policy = flags.policy()
+  check_fits(policy, description)
+  print(report.of_trial(description, trial.run(description, policy)))
+}
+
 fn run_stress(file: Path, flags: Stress) {
   description = load(file)
   policy = flags.policy()
   check_fits(policy, description)
   totals = stress.run(description, policy, flags.turns)
-  print("""
-    threads      {description.cores.size}
-    turns        {totals.turns.with_commas()}
-    timeouts     {totals.timeouts.with_commas()}
-    close calls  {totals.close_calls.with_commas()} (the lock arrived as a thread was giving up)
-    No two threads held the lock at once, and no group went over its limit while another waited.
-
-    """)
+  print(report.of_stress(description, totals))
 }
 
 fn load(file: Path) -> Description {

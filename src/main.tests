@@ -3,12 +3,48 @@ import server/scenarios { CommandResult, run_command }
 
 const small: [u8] = embed "../examples/small.json"
 
+// Two threads that never pause, so they alternate, and every turn but the first moves three lines.
+const duet = """
+  \{
+    "machine": [
+      \{ "name": "socket", "count": 2, "transfer_ns": 100 },
+      \{ "name": "core", "count": 1, "transfer_ns": 10 }
+    ],
+    "workload": \{ "turns": 5, "hold_ns": 50, "think_ns": 0, "data": [\{ "lines": 3, "touched": 3 }] }
+  }
+  """
+
 fn with_tool(scene: fn()) {
-  scenarios.run(main, autostart: false, files: [("small.json", small), ("empty.json", `{}`)], scene)
+  scenarios.run(
+    main,
+    autostart: false,
+    files: [("small.json", small), ("empty.json", `{}`), ("duet.json", duet)],
+    scene,
+  )
 }
 
 fn refused(message: Str) -> CommandResult {
   CommandResult { exit_code: 2, stderr: "nearby: {message}\n" }
+}
+
+test "run reports the transfers and the waits" with scenarios {
+  with_tool(() => {
+    stdout = """
+      setting   --limits 8 --active 1 --rotate 16
+      threads   2
+      turns     5 in 1,450 ns
+      timeouts  0
+      wait ns   median 350, p99 350, longest 350
+
+      moved to another  lines  ns each  cost ns
+      socket               12      100    1,200
+      core                  0       10        0
+      total                12             1,200
+
+      """
+
+    expect run_command("run duet.json --limits 8 --active 1") == CommandResult { stdout }
+  })
 }
 
 test "stress gives each thread its turns" with scenarios {

@@ -8,9 +8,20 @@ const default_rotate = 16
 
 // A workbench for cohort locks. FILE describes a machine and a workload, in JSON.
 pub type Command =
+  | run(file: cli.File, Run)        // try one setting, and report its transfers and waits
   | stress(file: cli.File, Stress)  // race real timeouts against handoffs, and check every turn
 
 pub Command is cli.Cli
+
+pub data Run {
+  limits: Counts?,  // consecutive turns for each level of groups, as in 64,8; else one plain queue
+  active: Count?,  // how many threads may queue in an innermost group; the rest go passive
+  rotate: Count = default_rotate,  // how many turns may overtake the eldest passive thread
+}
+
+pub Run is cli.Cli { limits as "--limits N,..." }
+
+pub fn Run.policy(self) -> Policy { policy_of(@limits, @active, @rotate) }
 
 pub data Stress {
   limits: Counts?,  // consecutive turns for each level of groups, as in 64,8; else one plain queue
