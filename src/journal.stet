@@ -1,6 +1,6 @@
 // The record of a trial: who had each turn, how long they waited, and which lines they wrote.
 import random
-import ./caches { Caches, Line }
+import ./caches { Caches, Line, Touch }
 import ./description { Description, Region }
 import ./hierarchy { Core }
 
@@ -52,6 +52,11 @@ fn draw_lines(regions: [Region], edit rng: random.Rng) -> List<Line> {
   }
 
   lines
+}
+
+pub fn Journal.touches_of(self, turn: Size) -> [Touch] {
+  per_turn = @regions.sum(region => region.touched)
+  @caches.touches[turn * per_turn..(turn + 1) * per_turn]
 }
 
 pub fn Journal.timeouts(self) -> Int { @turns.sum(turn => turn.request.timeouts) }

@@ -7,7 +7,7 @@ import ./options { Command, Run, Stress }
 import ./policy { Policy }
 import ./report
 import ./stress
-import ./trial
+import ./trial { Trial }
 
 const exit_bad_input = 2
 const exit_lost_output = 3
@@ -33,7 +33,12 @@ fn run_once(file: Path, flags: Run) {
   description = load(file)
   policy = flags.policy()
   check_fits(policy, description)
-  print(report.of_trial(description, trial.run(description, policy)))
+  trace_file = flags.trace?.path()
+  check_distinct(file, trace_file)
+
+  outcome = trial.run(description, policy)
+  print(report.of_trial(description, outcome))
+  save_trace(trace_file, outcome)
 }
 
 fn run_stress(file: Path, flags: Stress) {
@@ -54,6 +59,21 @@ fn check_fits(policy: Policy, description: Description) {
   if policy.limits.is_empty() or policy.limits.size == names.size { return }
   levels = if names.is_empty() { "this machine has none" } else { names.join(", ") }
   fail Failure.bad_input("--limits takes one number for each level of groups: {levels}")
+}
+
+fn check_distinct(file: Path, trace_file: Path?) {
+  path = trace_file else return
+  is_same = io.is_same_file(file, path) catch e { fail Failure.bad_input("{e}") }
+  if is_same {
+    fail Failure.bad_input("--trace would overwrite the description")
+  }
+}
+
+fn save_trace(trace_file: Path?, outcome: Trial) {
+  path = trace_file else return
+  io.save_or_print(path, add => report.write_trace(outcome.journal, add)) catch e {
+    fail Failure.lost_output("the trace wasn't saved: {e}")
+  }
 }
 
 fn print(text: Str) {

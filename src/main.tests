@@ -1,5 +1,5 @@
 // These tests run the real main on a simulated host.
-import server/scenarios { CommandResult, run_command }
+import server/scenarios { CommandResult, read_file, run_command }
 
 const small: [u8] = embed "../examples/small.json"
 
@@ -44,6 +44,21 @@ test "run reports the transfers and the waits" with scenarios {
       """
 
     expect run_command("run duet.json --limits 8 --active 1") == CommandResult { stdout }
+  })
+}
+
+test "a trace has a row for each turn, and never replaces the description" with scenarios {
+  with_tool(() => {
+    expect run_command("run duet.json --trace order.csv").exit_code == 0
+    saved = read_file("order.csv") else panic("the trace was saved")
+    rows = saved.lines()
+    expect rows.size == 6
+      and rows[0] == "core,asked_ns,queued_ns,began_ns,timeouts,transfer_ns,lines"
+    expect rows[3][1..].starts_with(",50,50,400,0,300,")
+
+    expect run_command("run duet.json --trace ./duet.json")
+      == refused("--trace would overwrite the description")
+    expect run_command("run duet.json --trace nowhere/order.csv").exit_code == 3
   })
 }
 

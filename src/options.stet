@@ -17,6 +17,7 @@ pub data Run {
   limits: Counts?,  // consecutive turns for each level of groups, as in 64,8; else one plain queue
   active: Count?,  // how many threads may queue in an innermost group; the rest go passive
   rotate: Count = default_rotate,  // how many turns may overtake the eldest passive thread
+  trace: cli.File?,  // save the recorded order, as CSV
 }
 
 pub Run is cli.Cli { limits as "--limits N,..." }

@@ -1,6 +1,8 @@
 // The text that the commands print.
+import io
 import unicode
 import ./description { Description }
+import ./journal { Journal }
 import ./policy { Policy }
 import ./stress
 import ./trial { Trial }
@@ -52,4 +54,15 @@ fn flags_of(policy: Policy) -> Text {
   rule = policy.sidelining else return if policy.limits.is_empty() { "plain queue" } else { limits }
   sidelining = "--active {rule.active} --rotate {rule.rotate}"
   if policy.limits.is_empty() { sidelining } else { "{limits} {sidelining}" }
+}
+
+// Writes the recorded order as CSV, with a row for each turn.
+pub fn write_trace(journal: Journal, add: fn([u8]) fails io.Error) {
+  add("core,asked_ns,queued_ns,began_ns,timeouts,transfer_ns,lines\n")
+  for index, turn in journal.turns {
+    request = turn.request
+    lines = journal.touches_of(index).map(touch => "{touch.line}").join(" ")
+    times = "{request.asked_ns},{request.queued_ns},{turn.began_ns}"
+    add("{request.core},{times},{request.timeouts},{turn.transfer_ns},{lines}\n")
+  }
 }

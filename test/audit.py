@@ -1,0 +1,111 @@
+#!/usr/bin/env python3
+"""Runs the built program on real threads, and checks its reports against its traces.
+
+Everything here is worked out again from the spec's words and the description.
+"""
+import csv
+import itertools
+import json
+import os
+import random
+import re
+import subprocess
+
+
+def nearby(*arguments):
+    command = [os.environ["PROGRAM"], *map(str, arguments)]
+    return subprocess.run(command, capture_output=True, text=True, timeout=600)
+
+
+def numbers(text):
+    return [int(word.replace(",", "")) for word in re.findall(r"(?<![\w-])\d[\d,]*", text)]
+
+
+def describe(counts, **workload):
+    levels = [
+        {"name": "level_" + "abcd"[index], "count": count, "transfer_ns": 150 // (index + 1) ** 2}
+        for index, count in enumerate(counts)
+    ]
+    description = {"machine": levels, "workload": workload}
+    with open("machine.json", "w") as file:
+        json.dump(description, file)
+    return description
+
+
+def audit(description, limits):
+    """Checks trace.csv, and returns the moves at each level, the total cost and the waits."""
+    levels, workload = description["machine"], description["workload"]
+    addresses = list(itertools.product(*(range(level["count"]) for level in levels)))
+    with open("trace.csv") as file:
+        turns = [
+            {key: value.split() if key == "lines" else int(value) for key, value in row.items()}
+            for row in csv.DictReader(file)
+        ]
+    assert len(turns) == workload["turns"]
+
+    owners, moves, total = {}, [0] * len(levels), 0
+    for turn in turns:
+        assert len(set(turn["lines"])) == sum(region["touched"] for region in workload["data"])
+        here, cost = addresses[turn["core"]], 0
+        for line in turn["lines"]:
+            there = owners.get(line, here)
+            if there != here:
+                level = next(i for i in range(len(levels)) if here[i] != there[i])
+                moves[level] += 1
+                cost += levels[level]["transfer_ns"]
+            owners[line] = here
+        assert cost == turn["transfer_ns"], turn
+        total += cost
+
+    for turn, following in zip(turns, turns[1:]):
+        ended = turn["began_ns"] + turn["transfer_ns"] + workload["hold_ns"]
+        assert following["began_ns"] == max(ended, following["queued_ns"]), following
+
+    for level, limit in enumerate(limits):
+        groups = [addresses[turn["core"]][: level + 1] for turn in turns]
+        streaks = [list(run) for _, run in itertools.groupby(range(len(turns)), groups.__getitem__)]
+        for streak in (streak for streak in streaks if len(streak) > limit):
+            began = turns[streak[-1]]["began_ns"]
+            later = turns[streak[-1] + 1 :]
+            outsiders = (t for t in later if addresses[t["core"]][: level + 1] != groups[streak[0]])
+            assert all(t["queued_ns"] >= began for t in outsiders), (level, streak)
+
+    return moves, total, sorted(turn["began_ns"] - turn["asked_ns"] for turn in turns)
+
+
+def check_run(description, limits, *flags):
+    if limits:
+        flags += ("--limits", ",".join(map(str, limits)))
+    result = nearby("run", "machine.json", "--trace", "trace.csv", *flags)
+    assert result.returncode == 0, result.stderr
+    moves, total, waits = audit(description, limits)
+    lines = result.stdout.splitlines()
+    assert [numbers(line)[0] for line in lines[7:-1]] == moves
+    assert numbers(lines[-1]) == [sum(moves), total]
+    assert numbers(lines[4]) == [waits[-(-len(waits) * p // 100) - 1] for p in (50, 99, 100)]
+
+
+def check_random_runs():
+    rng = random.Random(1)
+    for _ in range(60):
+        counts = [rng.randint(1, 3) for _ in range(rng.randint(1, 4))]
+        description = describe(
+            counts,
+            turns=rng.choice([1, 600, 600]),
+            hold_ns=rng.choice([0, 50, 100]),
+            think_ns=rng.choice([0, 100, 5000]),
+            patience_ns=rng.choice([None, 200, 3000]),
+            data=[{"lines": 1, "touched": 1}, {"lines": 9, "touched": 3}][: rng.randint(0, 2)],
+        )
+        limits = [rng.choice([1, 2, 5, 20]) for _ in counts[1:]]
+        check_run(description, limits, *rng.choice([(), ("--active", 1, "--rotate", 3)]))
+
+
+def check_largest_machine():
+    data = [{"lines": 2**32, "touched": 2}, {"lines": 8, "touched": 4}]
+    description = describe([4, 8, 8], turns=20000, hold_ns=10**9, think_ns=10**9, data=data)
+    check_run(description, [64, 16], "--active", 4)
+
+
+check_random_runs()
+check_largest_machine()
