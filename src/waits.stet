@@ -4,6 +4,8 @@ import ./journal { Turn }
 pub type Percent = Decimal(3)
 pub type Percentile = Percent where 0 < it <= 100
 
+pub const whole: Percent = 100
+
 pub type Waits { sorted_ns: List<Int> } where sorted_ns.size > 0
 
 pub fn Waits.of(turns: [Turn]) -> Waits {
@@ -16,6 +18,6 @@ pub fn Waits.of(turns: [Turn]) -> Waits {
 
 // Returns the shortest time that at least this share of the waits didn't exceed.
 pub fn Waits.at(self, percentile: Percentile) -> Int {
-  rank = (@sorted_ns.size * percentile.units).ceil_div(Percent(100).units)
+  rank = (@sorted_ns.size * percentile.units).ceil_div(whole.units)
   @sorted_ns[rank - 1]
 }
