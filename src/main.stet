@@ -3,24 +3,28 @@ import cli
 import io
 import system
 import ./description { Description }
-import ./options { Command, Run, Stress }
+import ./options { Command, Run, Stress, Tune }
 import ./policy { Policy }
 import ./report
 import ./stress
 import ./trial { Trial }
+import ./tuning { Search }
 
+const exit_target_missed = 1
 const exit_bad_input = 2
 const exit_lost_output = 3
 
-type Failure = bad_input(Text) | lost_output(Text)
+type Failure = target_missed | bad_input(Text) | lost_output(Text)
 
 fn main() -> u8 {
   command = cli.read<Command>("nearby") catch e { return cli.report(e) }
   match command {
     :run(file, flags) => run_once(file.path(), flags)
+    :tune(file, flags) => run_search(file.path(), flags)
     :stress(file, flags) => run_stress(file.path(), flags)
   } catch failure {
     return match failure {
+      :target_missed => complain(exit_target_missed, "no setting met the target")
       :bad_input(message) => complain(exit_bad_input, message)
       :lost_output(message) => complain(exit_lost_output, message)
     }
@@ -39,6 +43,20 @@ fn run_once(file: Path, flags: Run) {
   outcome = trial.run(description, policy)
   print(report.of_trial(description, outcome))
   save_trace(trace_file, outcome)
+}
+
+fn run_search(file: Path, flags: Tune) {
+  description = load(file)
+  trace_file = flags.trace?.path()
+  check_distinct(file, trace_file)
+
+  var search = Search.new(flags.target())
+  for policy in flags.grid().policies(description.group_levels().size) {
+    search.add(trial.run(description, policy))
+  }
+
+  print(report.of_search(description, search))
+  save_trace(trace_file, search.best else fail Failure.target_missed)
 }
 
 fn run_stress(file: Path, flags: Stress) {

@@ -62,6 +62,33 @@ test "a trace has a row for each turn, and never replaces the description" with 
   })
 }
 
+test "tune recommends the simplest of the cheapest settings, or says that none will do"
+    with scenarios {
+  with_tool(() => {
+    met = """
+      setting      socket moves  core moves  cost ns  saved  timeouts  longest ns  target
+      plain queue            12           0    1,200   0.0%         0         350     met
+      --limits 2             12           0    1,200   0.0%         0         350     met
+
+      recommended  plain queue
+      cost         1,200 ns, which saves 0.0% of a plain queue's
+      waiting      longest 350 ns, within 350
+
+      """
+
+    tune = "tune duet.json --try-limits 2 --no-passive"
+    expect run_command("{tune} --wait-ns 350") == CommandResult { stdout: met }
+
+    missed = run_command("{tune} --wait-ns 349 --percentile 99.9 --trace order.csv")
+    expect missed.exit_code == 1 and missed.stderr == "nearby: no setting met the target\n"
+    expect missed.stdout.ends_with("closest  plain queue\nwaiting  p99.9 350 ns, over 349\n")
+    expect read_file("order.csv") is none
+
+    expect run_command("{tune} --wait-ns 50 --percentile 40").exit_code == 0
+    expect run_command("{tune} --wait-ns 50 --percentile {each("0", "100.001")}").exit_code == 2
+  })
+}
+
 test "stress gives each thread its turns" with scenarios {
   with_tool(() => {
     result = run_command("stress small.json --limits 3,2 --active 1 --turns 5")

@@ -2,13 +2,16 @@
 import cli
 import ./description { Turns }
 import ./policy { Policy }
+import ./tuning { Grid, Target }
 import ./wait_list { Count, Sidelining }
+import ./waits { Percentile }
 
 const default_rotate = 16
 
 // A workbench for cohort locks. FILE describes a machine and a workload, in JSON.
 pub type Command =
-  | run(file: cli.File, Run)        // try one setting, and report its transfers and waits
+  | run(file: cli.File, Run)  // try one setting, and report its transfers and waits
+  | tune(file: cli.File, Tune)  // try many settings, and recommend the one that moves least data
   | stress(file: cli.File, Stress)  // race real timeouts against handoffs, and check every turn
 
 pub Command is cli.Cli
@@ -23,6 +26,30 @@ pub data Run {
 pub Run is cli.Cli { limits as "--limits N,..." }
 
 pub fn Run.policy(self) -> Policy { policy_of(@limits, @active, @rotate) }
+
+pub data Tune {
+  wait_ns: Size,  // the waiting target, in simulated nanoseconds
+  percentile: Percentile = 100,  // the share of waits that must be within the target
+  try_limits: Counts = Counts { items: [1, 4, 16, 64] },  // the limits to try at each level
+  try_active: Counts = Counts { items: [2] },  // the values of --active to try
+  try_rotate: Counts = Counts { items: [default_rotate] },  // the values of --rotate to try
+  no_passive: Bool,  // try no passive lists
+  trace: cli.File?,  // save the recommended trial's order, as CSV
+}
+
+pub Tune is cli.Cli {
+  percentile as "--percentile P"
+  try_limits as "--try-limits N,..."
+  try_active as "--try-active N,..."
+  try_rotate as "--try-rotate N,..."
+}
+
+pub fn Tune.target(self) -> Target { Target { wait_ns: @wait_ns, percentile: @percentile } }
+
+pub fn Tune.grid(self) -> Grid {
+  active: List<Count> = if @no_passive { [] } else { @try_active.items }
+  Grid { limits: @try_limits.items, active, rotate: @try_rotate.items }
+}
 
 pub data Stress {
   limits: Counts?,  // consecutive turns for each level of groups, as in 64,8; else one plain queue

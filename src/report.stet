@@ -6,7 +6,8 @@ import ./journal { Journal }
 import ./policy { Policy }
 import ./stress
 import ./trial { Trial }
-import ./waits { Waits }
+import ./tuning { Search, Summary }
+import ./waits { Percentile, Waits, whole }
 
 pub fn of_stress(description: Description, totals: stress.Totals) -> Text {
   """
@@ -46,6 +47,56 @@ pub fn of_trial(description: Description, trial: Trial) -> Text {
 
     {unicode.format_table(rows, [:left, :right, :right, :right])}
     """
+}
+
+// A row for each trial, and then the verdict. The first trial is the plain queue's.
+pub fn of_search(description: Description, search: Search) -> Text {
+  target = search.target
+  plain_cost_ns = search.summaries[0].cost_ns
+  wait_name = wait_name_at(target.percentile)
+  heading: List<Text> = ["setting"]
+    + description.levels.map(level => "{level.name} moves")
+    + ["cost ns", "saved", "timeouts", "{wait_name} ns", "target"]
+
+  rows = [heading] + search.summaries.map(summary => summary_row(summary, plain_cost_ns))
+  alignments =
+    List<unicode.Align>.filled_by(heading.size, column => if column == 0 { :left } else { :right })
+  verdict = if search.best is some(best) {
+    cost_ns = best.journal.caches.cost_ns
+    wait_ns = Waits.of(best.journal.turns).at(target.percentile)
+    """
+      recommended  {flags_of(best.policy)}
+      cost         {cost_ns.with_commas()} ns, which saves {saving(cost_ns, plain_cost_ns)} of a plain queue's
+      waiting      {wait_name} {wait_ns.with_commas()} ns, within {target.wait_ns.with_commas()}
+      """
+  } else {
+    closest = search.summaries.min_by(summary => summary.wait_ns) else panic("a search has a trial")
+    """
+      closest  {flags_of(closest.policy)}
+      waiting  {wait_name} {closest.wait_ns.with_commas()} ns, over {target.wait_ns.with_commas()}
+      """
+  }
+
+  "{unicode.format_table(rows, alignments)}\n{verdict}\n"
+}
+
+fn summary_row(summary: Summary, plain_cost_ns: Int) -> List<Text> {
+  [flags_of(summary.policy)] + summary.moves.map(moves => moves.with_commas()) + [
+    summary.cost_ns.with_commas(),
+    saving(summary.cost_ns, plain_cost_ns),
+    summary.timeouts.with_commas(),
+    summary.wait_ns.with_commas(),
+    if summary.is_on_target { "met" } else { "missed" },
+  ]
+}
+
+fn wait_name_at(percentile: Percentile) -> Text {
+  if percentile == whole { "longest" } else { "p{percentile.text().without_trailing_zeros()}" }
+}
+
+fn saving(cost_ns: Int, plain_cost_ns: Int) -> Text {
+  if plain_cost_ns == 0 { return "none" }
+  "{(100.0 * F64(plain_cost_ns - cost_ns) / F64(plain_cost_ns)).to_fixed(1)}%"
 }
 
 // Describes a policy by the flags that would run it again.

@@ -107,5 +107,32 @@ def check_largest_machine():
     check_run(description, [64, 16], "--active", 4)
 
 
+def check_tune():
+    data = [{"lines": 12, "touched": 4}]
+    description = describe([2, 2, 4], turns=2000, hold_ns=100, think_ns=200, data=data)
+    result = nearby("tune", "machine.json", "--wait-ns", 6000, "--percentile", 99)
+    assert result.returncode == 1 and "recommended" not in result.stdout, result.stdout
+
+    costs = []
+    for target in (10000, 25000, 100000):
+        flags = ("--wait-ns", target, "--percentile", 99, "--trace", "trace.csv")
+        result = nearby("tune", "machine.json", *flags)
+        assert result.returncode == 0, result.stderr
+        table, verdict = result.stdout.split("\n\n")
+        setting, cost, waiting = (line[13:] for line in verdict.splitlines())
+        limits = re.match(r"--limits (\d+),(\d+)", setting).groups()
+        _, total, waits = audit(description, [int(limit) for limit in limits])
+        assert numbers(waiting) == [waits[1979], target] and waits[1979] <= target
+
+        rows = [re.split(r"  +", row) for row in table.splitlines()[1:]]
+        assert all((row[8] == "met") == (numbers(row[7])[0] <= target) for row in rows)
+        met = {row[0]: numbers(row[4])[0] for row in rows if row[8] == "met"}
+        assert numbers(cost)[0] == total == met[setting] == min(met.values())
+        costs.append(total)
+
+    assert costs[0] > costs[1] > costs[2], "a looser target should save more"
+
+
 check_random_runs()
+check_tune()
 check_largest_machine()
