@@ -17,11 +17,11 @@ pub type Command =
 pub Command is cli.Cli
 
 pub data Run {
-  limits: Counts?,  // consecutive turns for each level of groups, as in 64,8; else one plain queue
-  active: Count?,  // how many threads may queue in an innermost group; the rest go passive
-  rotate: Count = default_rotate,  // how many turns may overtake the eldest passive thread
+  limits: Counts?,   // consecutive turns for each level of groups, as in 64,8; else one plain queue
+  active: Count?,    // how many threads may queue in an innermost group; the rest go passive
+  rotate: Count?,    // how many turns may overtake the eldest passive thread (16 by default)
   trace: cli.File?,  // save the recorded order, as CSV
-}
+} where rotate is none or active is not none, "--rotate needs --active"
 
 pub Run is cli.Cli { limits as "--limits N,..." }
 
@@ -54,18 +54,21 @@ pub fn Tune.grid(self) -> Grid {
 pub data Stress {
   limits: Counts?,  // consecutive turns for each level of groups, as in 64,8; else one plain queue
   active: Count?,  // how many threads may queue in an innermost group; the rest go passive
-  rotate: Count = default_rotate,  // how many turns may overtake the eldest passive thread
+  rotate: Count?,  // how many turns may overtake the eldest passive thread (16 by default)
   turns: Turns = 2000,  // turns for each thread
-}
+} where rotate is none or active is not none, "--rotate needs --active"
 
 pub Stress is cli.Cli { limits as "--limits N,..." }
 
 pub fn Stress.policy(self) -> Policy { policy_of(@limits, @active, @rotate) }
 
-fn policy_of(limits: Counts?, active: Count?, rotate: Count) -> Policy {
+fn policy_of(limits: Counts?, active: Count?, rotate: Count?) -> Policy {
   Policy {
     limits: limits?.items else [],
-    sidelining: active.map(count => Sidelining { active: count, rotate }),
+    sidelining: active.map(count => Sidelining {
+      active: count,
+      rotate: rotate else default_rotate,
+    }),
   }
 }
 
