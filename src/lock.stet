@@ -13,7 +13,9 @@ import ./wait_list { Count, Sidelining, WaitList }
 
 // It can't be copied, and only `Lock.new_queues` makes one, so two threads can never both have it.
 // For each level of groups, `turns_left` has how many more turns in a row `last_holder`'s may take.
-pub unique type Baton { last_holder: Core, turns_left: List<Size> }
+pub unique type Baton { last_holder: Core, turns_left: List<TurnsLeft> }
+
+type TurnsLeft = Int where 0 <= it
 
 // The lock's fixed plan. Its state is in the Queues port. The queue at depth 0 is the machine's,
 // and the members of a queue at depth d are units of level d, each named by its first core.

@@ -97,6 +97,14 @@ test "stress gives each thread its turns" with scenarios {
   })
 }
 
+test "the largest numbers stand for no limit" with scenarios {
+  with_tool(() => {
+    most = Int.max_value()
+    flags = "--limits {most},{most} --active {most} --rotate {most}"
+    expect run_command("run small.json {flags}").exit_code == 0
+  })
+}
+
 test "bad input is refused with its reason" with scenarios {
   with_tool(() => {
     expect run_command("stress gone.json") == refused(`"gone.json": no such file or folder`)
