@@ -3,12 +3,13 @@ import cli
 import io
 import system
 import ./description { Description }
-import ./options { Command, Run, Stress, Tune }
+import ./options { Command, Counts, Run, Stress, Tune, default_rotate }
 import ./policy { Policy }
 import ./report
 import ./stress
 import ./trial { Trial }
 import ./tuning { Search }
+import ./wait_list { Count, Sidelining }
 
 const exit_target_missed = 1
 const exit_bad_input = 2
@@ -35,8 +36,7 @@ fn main() -> u8 {
 
 fn run_once(file: Path, flags: Run) {
   description = load(file)
-  policy = flags.policy()
-  check_fits(policy, description)
+  policy = policy_of(description, flags.limits, flags.active, flags.rotate)
   trace_file = flags.trace?.path()
   check_distinct(file, trace_file)
 
@@ -61,8 +61,7 @@ fn run_search(file: Path, flags: Tune) {
 
 fn run_stress(file: Path, flags: Stress) {
   description = load(file)
-  policy = flags.policy()
-  check_fits(policy, description)
+  policy = policy_of(description, flags.limits, flags.active, flags.rotate)
   totals = stress.run(description, policy, flags.turns)
   print(report.of_stress(description, totals))
 }
@@ -72,11 +71,16 @@ fn load(file: Path) -> Description {
   description.parse(source) catch e { fail Failure.bad_input("{file}: {e.reason}") }
 }
 
-fn check_fits(policy: Policy, description: Description) {
+fn policy_of(description: Description, limits: Counts?, active: Count?, rotate: Count?) -> Policy {
   names = description.group_levels().map(level => level.name)
-  if policy.limits.is_empty() or policy.limits.size == names.size { return }
-  levels = if names.is_empty() { "this machine has none" } else { names.join(", ") }
-  fail Failure.bad_input("--limits takes one number for each level of groups: {levels}")
+  if limits is some(given) and given.items.size != names.size {
+    levels = if names.is_empty() { "this machine has none" } else { names.join(", ") }
+    fail Failure.bad_input("--limits takes one number for each level of groups: {levels}")
+  }
+
+  if active is none and rotate is not none { fail Failure.bad_input("--rotate needs --active") }
+  sidelining = active.map(count => Sidelining { active: count, rotate: rotate else default_rotate })
+  Policy { limits: limits?.items else [], sidelining }
 }
 
 fn check_distinct(file: Path, trace_file: Path?) {

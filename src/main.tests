@@ -112,7 +112,7 @@ test "bad input is refused with its reason" with scenarios {
     expect run_command("stress small.json --limits 4")
       == refused("--limits takes one number for each level of groups: socket, cluster")
 
-    expect run_command("run small.json --rotate 4").stderr.contains("--rotate needs --active")
+    expect run_command("run small.json --rotate 4") == refused("--rotate needs --active")
     expect run_command("stress small.json --rotate 4").exit_code == 2
 
     result = run_command("stress small.json --limits {each("4,0", "4,", "x")}")

@@ -1,12 +1,11 @@
 // The command line.
 import cli
 import ./description { Turns }
-import ./policy { Policy }
 import ./tuning { Grid, Target }
-import ./wait_list { Count, Sidelining }
+import ./wait_list { Count }
 import ./waits { Percentile }
 
-const default_rotate = 16
+pub const default_rotate = 16
 
 // A workbench for cohort locks. FILE describes a machine and a workload, in JSON.
 pub type Command =
@@ -21,11 +20,9 @@ pub data Run {
   active: Count?,    // how many threads may queue in an innermost group; the rest go passive
   rotate: Count?,    // how many turns may overtake the eldest passive thread (16 by default)
   trace: cli.File?,  // save the recorded order, as CSV
-} where rotate is none or active is not none, "--rotate needs --active"
+}
 
 pub Run is cli.Cli { limits as "--limits N,..." }
-
-pub fn Run.policy(self) -> Policy { policy_of(@limits, @active, @rotate) }
 
 pub data Tune {
   wait_ns: Size,  // the waiting target, in simulated nanoseconds
@@ -56,21 +53,9 @@ pub data Stress {
   active: Count?,  // how many threads may queue in an innermost group; the rest go passive
   rotate: Count?,  // how many turns may overtake the eldest passive thread (16 by default)
   turns: Turns = 2000,  // turns for each thread
-} where rotate is none or active is not none, "--rotate needs --active"
+}
 
 pub Stress is cli.Cli { limits as "--limits N,..." }
-
-pub fn Stress.policy(self) -> Policy { policy_of(@limits, @active, @rotate) }
-
-fn policy_of(limits: Counts?, active: Count?, rotate: Count?) -> Policy {
-  Policy {
-    limits: limits?.items else [],
-    sidelining: active.map(count => Sidelining {
-      active: count,
-      rotate: rotate else default_rotate,
-    }),
-  }
-}
 
 // Numbers with commas between them.
 pub data Counts { items: List<Count> }
