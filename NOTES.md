@@ -19,3 +19,24 @@
 5. A recommended setting met the target in its trial, and no setting that met it cost less.
 
 ## Other rules
+- A thread waits from when it has finished joining the queues until it starts to give up. One that
+  joins while a handoff is under way may miss that handoff, but no later one.
+- A group with nobody waiting outside it goes on past its limit. Those turns still count, so it
+  yields at the first handoff after someone comes.
+- A waiter that's handed the lock as it times out takes its turn.
+- A thread that times out loses its place, but its group keeps its own in the queues above.
+- A wait runs from a thread's first attempt to its turn, through any timeouts and the pauses after
+  them. Every request is seen through, so a starved thread's wait is counted.
+- A percentile is the nearest rank. A wait that equals the target meets it. Without `--percentile`,
+  every wait has to.
+- A pause is drawn evenly from 0 to twice `think_ns`.
+- Every touch is a write, so a line has one owner. Its first touch is free, caches never evict, and a
+  turn's transfers happen one after another. The lock's own lines aren't modeled: add a region of one
+  line to stand for them.
+- Only threads go passive, never groups. A passive thread is served at once if its queue is empty.
+- `tune` tries no inner limit above an outer one. The plain queue is a candidate too, and of two
+  trials that cost the same, the one listed first is recommended.
+- `tune --trace` saves nothing if no setting met the target.
+- `stress` uses only the description's cores, and picks its own timeouts, of up to 200 microseconds.
+- So that totals fit, a time in the description is at most one second, a trial has at most 100 million
+  turns, and a region at most 2^32 lines.
