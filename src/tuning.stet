@@ -9,6 +9,11 @@ import ./waits { Percentile, Waits, whole }
 pub data Target { wait_ns: Size, percentile: Percentile }
 
 pub fn Target.is_met_by(self, turns: [Turn]) -> Bool {
+  // A trial fails only if more of its waits were too long than the percentile leaves room for.
+  claim result
+    == (turns.count(turn => turn.began_ns - turn.request.asked_ns > @wait_ns) * 100_000
+      <= turns.size * (100_000 - @percentile.units))
+
   on_time = turns.count(turn => turn.wait_ns() <= @wait_ns)
   on_time * whole.units >= turns.size * @percentile.units
 }
