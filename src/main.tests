@@ -97,6 +97,23 @@ test "stress gives each thread its turns" with scenarios {
   })
 }
 
+test "stress says when it tried no timeout" with scenarios {
+  with_tool(() => {
+    scenarios.write_file("alone.json", small.replace("0, 1, 2, 3, 6, 9", "7"))
+    stdout = """
+      threads      1
+      turns        5
+      timeouts     0
+      close calls  0 (the lock arrived as a thread was giving up)
+      No two threads held the lock at once, and no group went over its limit while another waited.
+      But nobody timed out, so that wasn't tried.
+
+      """
+
+    expect run_command("stress alone.json --turns 5") == CommandResult { stdout }
+  })
+}
+
 test "the largest numbers stand for no limit" with scenarios {
   with_tool(() => {
     most = Int.max_value()

@@ -10,7 +10,11 @@ pub data Policy { limits: List<Count> = [], sidelining: Sidelining? = none }
 
 pub fn Policy.new_lock(self, machine: Hierarchy) -> Lock { Lock.new(@tree(machine), @limits) }
 
-pub fn Policy.new_watch(self, machine: Hierarchy) -> Watch { Watch.new(@tree(machine), @limits) }
+pub fn Policy.new_watch(self, machine: Hierarchy) -> Watch {
+  claim result.limits == @limits and (@limits.is_empty() or result.hierarchy == machine)
+
+  Watch.new(@tree(machine), @limits)
+}
 
 fn Policy.tree(self, machine: Hierarchy) -> Hierarchy {
   if @limits.is_empty() { machine.flattened() } else { machine }

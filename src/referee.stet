@@ -12,16 +12,20 @@ pub locked port Referee = Watch { begin_wait, end_wait, begin_turn, end_turn }
 // `waiting_since` has how many turns had ended when each waiter began to wait. `streaks` has the
 // consecutive turns of `last_holder`'s groups.
 pub type Watch {
-  hierarchy: Hierarchy,
-  limits: List<Count>,
+  pub readonly hierarchy: Hierarchy,
+  pub readonly limits: List<Count>,
   streaks: List<Size>,
   waiting_since: List<Size?>,
   turns_ended: Size = 0,
   last_holder: Core = 0,
   is_held: Bool = false,
 }
+  claim @streaks.size == @limits.size < @hierarchy.spans.size
 
 pub fn Watch.new(hierarchy: Hierarchy, limits: [Count]) -> Watch {
+  require limits.size < hierarchy.level_count()
+  claim result.hierarchy == hierarchy and result.limits == limits
+
   Watch {
     hierarchy,
     limits: copy limits,
@@ -35,8 +39,30 @@ fn Watch.begin_wait(edit self, core: Core) { @waiting_since[core] = @turns_ended
 fn Watch.end_wait(edit self, core: Core) { @waiting_since[core] = none }
 
 fn Watch.begin_turn(edit self, core: Core) {
+  // It doesn't return to a second holder.
+  claim not old @is_held and @is_held
+
+  // Nor does it return to a group that's over its limit, while a thread outside it waits.
+  claim every level, limit in @limits {
+    every other, began in old @waiting_since {
+      span = @hierarchy.spans[level]
+      if began is some(since) and since < old @turns_ended and other / span != core / span {
+        @streaks[level] <= limit
+      }
+    }
+  }
+
+  // It counts the turn for each of the core's groups, and forgets no waiter.
+  claim @limits == old @limits and @last_holder == core and @waiting_since == old @waiting_since
+  claim every level, streak in old @streaks {
+    span = @hierarchy.spans[level]
+    @streaks[level] == if core / span == old @last_holder / span { streak + 1 } else { 1 }
+  }
+
   if @foul(core) is some(foul) { panic("the lock broke a rule: {foul}") }
   for level in 0..@streaks.size { @streaks[level] = @streak_with(level, core) }
+  prove every level, streak in @streaks { streak == (old self).streak_with(level, core) }
+
   @last_holder = core
   @is_held = true
 }
@@ -64,6 +90,15 @@ fn Watch.streak_with(self, level: Size, core: Core) -> Size {
 
 // A thread that arrived after the last turn ended may have been too late for that handoff.
 fn Watch.waiter_outside(self, level: Size, core: Core) -> Core? {
+  claim if result is none {
+    every other, began in @waiting_since {
+      if began is some(since) and since < @turns_ended {
+        level < @hierarchy.spans.size
+          and other / @hierarchy.spans[level] == core / @hierarchy.spans[level]
+      }
+    }
+  }
+
   for other, began in @waiting_since {
     if began is some(since) and since < @turns_ended and not @are_together(level, core, other) {
       return other

@@ -10,13 +10,14 @@ import ./tuning { Search, Summary }
 import ./waits { Percentile, Waits, whole }
 
 pub fn of_stress(description: Description, totals: stress.Totals) -> Text {
+  caveat = if totals.timeouts == 0 { "But nobody timed out, so that wasn't tried.\n" } else { "" }
   """
     threads      {description.cores.size}
     turns        {totals.turns.with_commas()}
     timeouts     {totals.timeouts.with_commas()}
     close calls  {totals.close_calls.with_commas()} (the lock arrived as a thread was giving up)
     No two threads held the lock at once, and no group went over its limit while another waited.
-
+    {caveat}
     """
 }
 

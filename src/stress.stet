@@ -26,6 +26,9 @@ fn Totals.current(self) -> Totals { self }
 locked port Score = Totals { add, current }
 
 pub fn run(description: Description, policy: Policy, turns_each: Turns) -> Totals {
+  // The referee goes by the limits that were asked for.
+  claim Policy.new_watch(policy, description.hierarchy) called
+
   lock = policy.new_lock(description.hierarchy)
   bells = List.filled_by(description.hierarchy.core_count, _ => tasks.Notify.new())
   var queues = lock.new_queues(policy.sidelining)
@@ -39,6 +42,16 @@ pub fn run(description: Description, policy: Policy, turns_each: Turns) -> Total
 }
 
 fn contend(lock: Lock, bells: [tasks.Notify], core: Core, turns: Turns) -> Totals {
+  // The referee knows of a wait for as long as it lasts, and of each turn before its release.
+  claim before Lock.is_offered(_, _) {
+    Referee.begin_wait(core).calls.size == Referee.end_wait.calls.size + 1
+  }
+
+  claim before Lock.release(_, _, _) {
+    Referee.begin_turn(core).calls.size == Lock.release.calls.size + 1
+      and Referee.end_turn.calls.size == Lock.release.calls.size + 1
+  }
+
   var totals = Totals {}, rng = random.new(core)
   while totals.turns < turns {
     if lock.join(core) is some(successor) { bells[successor].wake_all() }
@@ -51,6 +64,9 @@ fn contend(lock: Lock, bells: [tasks.Notify], core: Core, turns: Turns) -> Total
     }
 
     Referee.begin_turn(core)
+
+    // A slow first turn lets a line form. Without it, a small host may run one thread at a time.
+    if totals.turns == 0 { _ = tasks.sleep(1us * max_patience_micros) }
     totals.turns += 1
     totals.close_calls += Int(not was_in_time)
     Referee.end_turn()

@@ -33,6 +33,9 @@ Ledger is Books {
 }
 
 pub fn run(description: Description, policy: Policy) -> Trial {
+  // The referee goes by the limits that the trial is reported under.
+  claim Policy.new_watch(policy, description.hierarchy) called and result.policy == policy
+
   workload = description.workload
   lock = policy.new_lock(description.hierarchy)
   watch = policy.new_watch(description.hierarchy)
@@ -47,6 +50,13 @@ pub fn run(description: Description, policy: Policy) -> Trial {
 }
 
 fn work(lock: Lock, workload: Workload, core: Core) {
+  // The referee hears of each turn before it's recorded, and of its end before the release.
+  claim before Books.add_turn(_, _) {
+    Referee.begin_turn(core).calls.size == Books.add_turn.calls.size + 1
+  }
+
+  claim before Lock.release(_, _, _) { Referee.end_turn.calls.size == Lock.release.calls.size + 1 }
+
   var rng = random.new(i128(workload.seed) * (max_cores + 1) + core + 1)
   loop {
     think(workload, core, edit rng)
@@ -64,6 +74,11 @@ fn work(lock: Lock, workload: Workload, core: Core) {
 }
 
 fn acquire(lock: Lock, workload: Workload, core: Core, edit rng: random.Rng) -> (Baton, Request) {
+  // The referee knows of a wait for as long as it lasts.
+  claim before Lock.is_offered(_, _) {
+    Referee.begin_wait(core).calls.size == Referee.end_wait.calls.size + 1
+  }
+
   asked_ns = Pacer.now()
   var timeouts = 0
   loop {
