@@ -22,10 +22,14 @@ pub type Caches {
   // The reported numbers are exactly those of the recorded order.
   claim every level in 0..@moves.size { @moves[level] == moves_across(@hierarchy, @touches, level) }
   claim @cost_ns == cost_of(@hierarchy, @transfer_ns, @touches)
+  claim every method {
+    @hierarchy == old @hierarchy and @transfer_ns == old @transfer_ns
+  }
 
 pub fn Caches.new(hierarchy: Hierarchy, transfer_ns: [Size]) -> Caches {
   require transfer_ns.size == hierarchy.level_count()
   claim result.touches.is_empty()
+  claim result.hierarchy == hierarchy and result.transfer_ns == transfer_ns
 
   moves = List.filled(transfer_ns.size, 0)
   Caches { hierarchy, transfer_ns: copy transfer_ns, touches: [], moves, cost_ns: 0, owners: Map() }
@@ -62,7 +66,7 @@ spec fn moves_across(hierarchy: Hierarchy, touches: [Touch], level: Int) -> Int 
   moves_across(hierarchy, earlier, level) + if is_across { 1 } else { 0 }
 }
 
-spec fn cost_of(hierarchy: Hierarchy, transfer_ns: [Size], touches: [Touch]) -> Int {
+pub spec fn cost_of(hierarchy: Hierarchy, transfer_ns: [Size], touches: [Touch]) -> Int {
   last = touches.last() else return 0
   earlier = touches[..touches.size - 1]
   before = cost_of(hierarchy, transfer_ns, earlier)

@@ -1,6 +1,6 @@
 // The machine and the workload, as an engineer describes them in a JSON file.
 import json { Json }
-import ./hierarchy { Core, CoreCount, Hierarchy, max_cores }
+import ./hierarchy { Core, CoreCount, Hierarchy, cores_in, max_cores }
 
 // These ranges keep the simulated clock and the total cost within an Int.
 pub type Nanos = Int where 0 <= it <= 1_000_000_000
@@ -35,10 +35,21 @@ pub type Description {
   pub readonly workload: Workload,
   pub readonly cores: List<Core>,
 } where levels.size == hierarchy.spans.size
+  // The hierarchy has the shape that the levels describe.
+  claim @hierarchy.core_count == cores_in(@levels.map(level => level.count))
+  claim every index, span in @hierarchy.spans {
+    span == cores_in(@levels.map(level => level.count)[index + 1..])
+  }
 
 pub data Invalid { reason: Text }
 
 pub fn parse(source: [u8]) -> Description {
+  claim if succeeds {
+    json.decode_strict<File>(source) returns file
+      and result.levels == file.machine
+      and result.workload == file.workload
+  }
+
   file = json.decode_strict<File>(source) catch e { fail Invalid { reason: "{e}" } }
   hierarchy = Hierarchy.of(file.machine.map(level => level.count))
     else fail Invalid { reason: "the machine must have a level, and at most {max_cores} cores" }

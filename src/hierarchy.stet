@@ -16,14 +16,40 @@ pub type Hierarchy { pub readonly core_count: CoreCount, pub readonly spans: Lis
 // `counts` says how many units of each level are in one unit of the level above. Returns none if
 // there's no level, or too many cores.
 pub fn Hierarchy.of(counts: [CoreCount]) -> Hierarchy? {
+  // A unit has all the cores of the levels below it.
+  claim if result is some(machine) {
+    machine.core_count == cores_in(counts)
+      and machine.spans.size == counts.size
+      and every level, span in machine.spans { span == cores_in(counts[level + 1..]) }
+  }
+
+  claim (result is none) == (counts.is_empty() or cores_in(counts) > 256)
+
   if counts.is_empty() { return none }
   var spans = List<CoreCount>(), cores: CoreCount = 1
-  for count in reverse counts {
+  for at, count in reverse counts {
+    invariant cores == cores_in(counts[at..]) and spans.size == counts.size - at
+    invariant every index, span in spans { span == cores_in(counts[at + index + 1..]) }
+
+    proof part_is_no_larger(counts, at)
     spans.insert(0, cores)
     cores = try CoreCount.of(cores * count)
   }
 
   Hierarchy { core_count: cores, spans }
+}
+
+pub spec fn cores_in(counts: [CoreCount]) -> Int {
+  claim result >= 1
+
+  if counts.is_empty() { 1 } else { counts[0] * cores_in(counts[1..]) }
+}
+
+proof fn part_is_no_larger(counts: [CoreCount], level: Int) {
+  require 0 <= level <= counts.size
+  claim cores_in(counts[level..]) <= cores_in(counts)
+
+  if level > 0 { part_is_no_larger(counts[1..], level - 1) }
 }
 
 // The same cores, with no groups.

@@ -3,7 +3,7 @@ import cores
 import random
 import ./description { Description, Workload }
 import ./hierarchy { Core, max_cores }
-import ./journal { Journal, Request }
+import ./journal { Journal, Request, Turn }
 import ./lock { Baton, Lock, Queues }
 import ./pacer { Pacer, Timeline }
 import ./policy { Policy }
@@ -28,13 +28,17 @@ Ledger is Books {
   }
 
   fn add_turn(edit self, request: Request, began_ns: Int) -> Int {
+    claim @journal.turns == old @journal.turns + [Turn { request, began_ns, transfer_ns: result }]
+
     @journal.add_turn(request, began_ns)
   }
 }
 
 pub fn run(description: Description, policy: Policy) -> Trial {
-  // The referee goes by the limits that the trial is reported under.
+  // The referee goes by the limits that the trial is reported under, and the journal by the
+  // description.
   claim Policy.new_watch(policy, description.hierarchy) called and result.policy == policy
+  claim before Journal.new(given) { given == description }
 
   workload = description.workload
   lock = policy.new_lock(description.hierarchy)
@@ -56,6 +60,9 @@ fn work(lock: Lock, workload: Workload, core: Core) {
   }
 
   claim before Lock.release(_, _, _) { Referee.end_turn.calls.size == Lock.release.calls.size + 1 }
+
+  // A turn is recorded under the core that took it.
+  claim before Books.add_turn(request, _) { request.core == core }
 
   var rng = random.new(i128(workload.seed) * (max_cores + 1) + core + 1)
   loop {
