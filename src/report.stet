@@ -64,7 +64,7 @@ pub fn of_search(description: Description, search: Search) -> Text {
     List<unicode.Align>.filled_by(heading.size, column => if column == 0 { :left } else { :right })
   verdict = if search.best is some(best) {
     cost_ns = best.journal.caches.cost_ns
-    wait_ns = Waits.of(best.journal.turns).at(target.percentile)
+    wait_ns = target.measure(best.journal.turns)
     """
       recommended  {flags_of(best.policy)}
       cost         {cost_ns.with_commas()} ns, which saves {saving(cost_ns, plain_cost_ns)} of a plain queue's

@@ -18,6 +18,14 @@ pub fn Target.is_met_by(self, turns: [Turn]) -> Bool {
   on_time * whole.units >= turns.size * @percentile.units
 }
 
+// Returns the wait at the target's percentile, which is what a report shows beside the verdict.
+pub fn Target.measure(self, turns: [Turn]) -> Int {
+  require turns.size > 0
+  claim (result <= @wait_ns) == @is_met_by(turns)
+
+  Waits.of(turns).at(@percentile)
+}
+
 // What's kept of each trial. `wait_ns` is its wait at the target's percentile.
 pub data Summary {
   policy: Policy,
@@ -41,6 +49,9 @@ pub type Search {
       >= trial.journal.turns.size * @target.percentile.units
   }
 
+  // Each verdict agrees with the wait that's kept beside it.
+  claim every summary in @summaries { summary.is_on_target == (summary.wait_ns <= @target.wait_ns) }
+
   // There's a recommendation if any trial met the target, and none that did cost less.
   claim every summary in @summaries {
     if summary.is_on_target {
@@ -52,10 +63,14 @@ pub fn Search.new(target: Target) -> Search { Search { target } }
 
 // Of two trials that cost the same, the earlier is kept.
 pub fn Search.add(edit self, take trial: Trial) {
+  require trial.journal.turns.size > 0
+  claim @target == old @target
   claim @summaries.size == (old @summaries).size + 1 and (old @summaries).is_prefix_of(@summaries)
   claim @summaries.last() is some(summary)
     and summary.policy == (old trial).policy
     and summary.cost_ns == (old trial).journal.caches.cost_ns
+    and summary.moves == (old trial).journal.caches.moves
+    and summary.wait_ns == @target.measure((old trial).journal.turns)
     and summary.is_on_target == @target.is_met_by((old trial).journal.turns)
   claim identical(@best, old @best) or identical(@best, some(old trial))
 
@@ -77,7 +92,7 @@ fn summarize(trial: Trial, target: Target) -> Summary {
     moves: journal.caches.moves,
     cost_ns: journal.caches.cost_ns,
     timeouts: journal.timeouts(),
-    wait_ns: Waits.of(journal.turns).at(target.percentile),
+    wait_ns: target.measure(journal.turns),
     is_on_target: target.is_met_by(journal.turns),
   }
 }

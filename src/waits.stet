@@ -6,10 +6,14 @@ pub type Percentile = Percent where 0 < it <= 100
 
 pub const whole: Percent = 100
 
-pub type Waits { sorted_ns: List<Int> } where sorted_ns.size > 0
+pub type Waits { pub readonly sorted_ns: List<Int> } where sorted_ns.size > 0
+  claim every later in 0..@sorted_ns.size {
+    every earlier in 0..later { @sorted_ns[earlier] <= @sorted_ns[later] }
+  }
 
 pub fn Waits.of(turns: [Turn]) -> Waits {
   require turns.size > 0
+  claim is_permutation(result.sorted_ns, turns.map(turn => turn.began_ns - turn.request.asked_ns))
 
   var sorted_ns = turns.map(turn => turn.wait_ns())
   sorted_ns.sort_by_int(wait => wait)
@@ -18,6 +22,28 @@ pub fn Waits.of(turns: [Turn]) -> Waits {
 
 // Returns the shortest time that at least this share of the waits didn't exceed.
 pub fn Waits.at(self, percentile: Percentile) -> Int {
+  claim every time: Int {
+    (result <= time)
+      == (@sorted_ns.count(wait => wait <= time) * 100_000 >= @sorted_ns.size * percentile.units)
+  }
+
   rank = (@sorted_ns.size * percentile.units).ceil_div(whole.units)
+  prove every time: Int {
+    (@sorted_ns[rank - 1] <= time) == (@sorted_ns.count(wait => wait <= time) >= rank)
+  } by {
+    rank_is_a_count(self, rank, time)
+  }
+
   @sorted_ns[rank - 1]
+}
+
+proof fn rank_is_a_count(waits: Waits, rank: Int, time: Int) {
+  spec sorted_ns = waits.sorted_ns
+
+  require 1 <= rank <= sorted_ns.size
+
+  claim (sorted_ns[rank - 1] <= time) == (sorted_ns.count(wait => wait <= time) >= rank)
+
+  count_join(sorted_ns[..rank], sorted_ns[rank..], wait => wait <= time)
+  count_join(sorted_ns[..rank - 1], sorted_ns[rank - 1..], wait => wait <= time)
 }
