@@ -1,3 +1,4 @@
+import random
 import ./hierarchy { CoreCount }
 
 fn lock_of(counts: [CoreCount], limits: [Count]) -> Lock {
@@ -67,8 +68,8 @@ test "the lock passes over a group whose only waiter timed out" {
   }
 }
 
-// The rest of this file runs the lock's real steps in every possible order. Threads ask again and
-// again, and may give up at any moment. That has finitely many states, so the search is complete.
+// The next tests run the lock's real steps in every possible order. Threads ask again and again,
+// and may give up at any moment. That has finitely many states, so the search is complete.
 
 // A waiter `is_owed` the next turn's fairness if it was already waiting when the last turn ended.
 type Thread = idle | joining(Errand) | waiting(is_owed: Bool) | holding(Baton) | releasing(Errand)
@@ -76,11 +77,21 @@ type Thread = idle | joining(Errand) | waiting(is_owed: Bool) | holding(Baton) |
 // `streaks` has the consecutive turns of `last_holder`'s groups, counted as far as their limits.
 type World { queues: List<Queue>, threads: List<Thread>, last_holder: Core, streaks: List<Int> }
 
-// Each group is given as a list of its cores, so the rules don't depend on the code's arithmetic.
-type Setup { lock: Lock, cores: List<Core>, groups: List<List<List<Core>>>, limits: List<Count> }
+// `group_of` has each core's group at each level. It comes from lists of the groups' cores, so the
+// rules don't depend on the code's arithmetic.
+type Setup { lock: Lock, cores: List<Core>, group_of: List<Map<Core, Size>>, limits: List<Count> }
 
 fn Setup.are_together(self, level: Size, a: Core, b: Core) -> Bool {
-  @groups[level].any(group => group.has(a) and group.has(b))
+  @group_of[level][a] == @group_of[level][b]
+}
+
+fn World.new(setup: Setup, sidelining: Sidelining?) -> World {
+  World {
+    queues: setup.lock.new_queues(sidelining),
+    threads: List.filled_by(setup.cores.size, _ => Thread.idle),
+    last_holder: 0,
+    streaks: List.filled(setup.limits.size, 0),
+  }
 }
 
 fn World.advance(edit self, setup: Setup, index: Size) {
@@ -156,14 +167,7 @@ fn World.expect_nobody_is_forgotten(self, setup: Setup) {
 
 // Returns the number of states.
 fn explore(setup: Setup, sidelining: Sidelining? = none) -> Int {
-  start = World {
-    queues: setup.lock.new_queues(sidelining),
-    threads: List.filled_by(setup.cores.size, _ => Thread.idle),
-    last_holder: 0,
-    streaks: List.filled(setup.limits.size, 0),
-  }
-
-  var seen = Set<Text>(), pending: List<World> = [start]
+  var seen = Set<Text>(), pending: List<World> = [World.new(setup, sidelining)]
   while pending.pop() is some(world) {
     world.expect_nobody_is_forgotten(setup)
     for index in 0..setup.cores.size {
@@ -261,12 +265,16 @@ fn setup_of(
   limits: [Count],
   cores: [Core],
 ) -> Setup {
-  Setup {
-    lock: lock_of(counts, limits),
-    cores: copy cores,
-    groups: copy groups,
-    limits: copy limits,
-  }
+  group_of = groups.map(level => {
+    var found = Map<Core, Size>()
+    for index, group in level {
+      for core in group { found[core] = index }
+    }
+
+    found
+  })
+
+  Setup { lock: lock_of(counts, limits), cores: copy cores, group_of, limits: copy limits }
 }
 
 test "every order: one queue, with a passive list" {
@@ -289,4 +297,128 @@ test "every order: three threads in three levels" {
 test "every order: a thread with a rival at each distance" {
   set_time_limit(300s)
   expect explore(setup_of([2, 2, 2], two_sockets_of_pairs, [2, 1], [0, 1, 2, 4])) > 100_000
+}
+
+test "every order: three groups in one queue" {
+  set_time_limit(120s)
+  expect explore(setup_of([3, 2], [[[0, 1], [2, 3], [4, 5]]], [2], [0, 1, 2, 4])) > 90_000
+}
+
+// The rest of this file runs the same steps in random orders, on trees too large to search.
+
+// Has a thread on every core.
+fn full_setup(counts: [CoreCount], limits: [Count]) -> Setup {
+  var core_count = 1
+  for count in counts { core_count *= count }
+  cores = List<Core>.filled_by(core_count, core => core)
+
+  var units: List<List<Core>> = [cores]
+  groups = counts[..limits.size].map(count => {
+    units = units.flat_map(unit => unit.chunks(unit.size / count).map(part => copy part))
+    units
+  })
+
+  setup_of(counts, groups, limits, cores)
+}
+
+// One thread's wait so far: how many others in its innermost group wanted the lock when it began,
+// and the turns that have ended since.
+type Wait { core: Core, neighbors: Size, turns: List<Core> = [] }
+
+// Counts a turn, and checks that the holder was entitled to go ahead of this waiter.
+fn Wait.pass_over(edit self, setup: Setup, sidelining: Sidelining?, holder: Core) {
+  @turns.push(holder)
+  level = setup.group_of.find_where(groups => groups[holder] != groups[@core]) else {
+    ahead = @turns.count(core => setup.group_of.all(groups => groups[core] == groups[@core]))
+    expect ahead
+      <= if sidelining is some(rule) { (@neighbors + 1) * (rule.rotate + 1) } else { @neighbors }
+    return
+  }
+
+  // Since the waiter's group last had a turn, its sibling has had one run, within its limit.
+  last_own = @turns.find_last_where(core => setup.are_together(level, core, @core)) else -1
+  recent = @turns[last_own + 1..]
+  taken = recent.count(core => setup.are_together(level, core, holder))
+  expect taken <= setup.limits[level]
+  expect recent.last_items(taken).all(core => setup.are_together(level, core, holder))
+}
+
+// Returns a thread that the others are waiting for.
+fn World.thread_with_baton(self) -> Size? {
+  @threads.find_where(thread => thread is :holding(_) | :releasing(_) | :joining(:carry(_, _)))
+    else try @offered_core()
+}
+
+// Takes random steps until `turns` turns have ended, and returns how many waits timed out. When an
+// idle thread is picked it joins one time in `shyness`, and a waiter gives up one in `patience`.
+fn wander(
+  setup: Setup,
+  sidelining: Sidelining?,
+  turns: Size,
+  shyness: Count,
+  patience: Count,
+  edit rng: random.Rng,
+) -> Int {
+  var world = World.new(setup, sidelining), waits = List<Wait>()
+  var turns_ended = 0, timeouts = 0, steps_in_turn = 0
+  while turns_ended < turns {
+    picked = rng.below(setup.cores.size)
+    core = if rng.below(4) == 0 { world.thread_with_baton() else picked } else { picked }
+    match world.threads[core] {
+      :idle => if rng.below(shyness) > 0 { continue }
+      :waiting(_) => {
+        is_giving_up = world.offered_core() != core
+        if is_giving_up and rng.below(patience) > 0 { continue }
+        timeouts += Int(is_giving_up)
+        waits.retain(wait => wait.core != core)
+      }
+      :holding(_) => {
+        for edit wait in waits { wait.pass_over(setup, sidelining, core) }
+        turns_ended += 1
+        steps_in_turn = 0
+      }
+      :joining(_) | :releasing(_) => {}
+    }
+
+    world.advance(setup, core)
+    world.expect_nobody_is_forgotten(setup)
+    if world.threads[core] is :waiting(_) {
+      waits.push(Wait { core, neighbors: world.contending_neighbors(setup, core) })
+    }
+
+    // The baton doesn't go round in circles.
+    steps_in_turn += 1
+    expect steps_in_turn < 10_000
+  }
+
+  timeouts
+}
+
+fn World.contending_neighbors(self, setup: Setup, core: Core) -> Size {
+  setup.cores.count(other => {
+    other != core
+      and @threads[other] is :joining(_) | :waiting(_) | :holding(_)
+      and setup.group_of.all(groups => groups[other] == groups[core])
+  })
+}
+
+const large_trees: List<List<CoreCount>> = [
+  [24],
+  [5, 3],
+  [3, 3, 3],
+  [3, 1, 4, 1],
+  [2, 3, 2, 3, 2],
+  [4, 8, 8],
+  [64, 4],
+  [2, 2, 2, 2, 2, 2, 2, 2],
+]
+
+test "random orders: wide and deep trees keep the rules, and pass nobody over for long" {
+  set_time_limit(120s)
+  counts = each(large_trees)
+  (shyness, patience) = each((1, 1), (1, 30), (20, 1), (20, 10))
+  sidelining: Sidelining? = each(none, Sidelining { active: 1, rotate: 3 })
+  var rng = random.new(shyness + patience + counts.size)
+  limits = List<Count>.filled_by(counts.size - 1, _ => 1 + rng.below(6))
+  expect wander(full_setup(counts, limits), sidelining, 1500, shyness, patience, edit rng) > 0
 }

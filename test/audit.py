@@ -3,6 +3,7 @@
 
 Everything here is worked out again from the spec's words and the description.
 """
+import bisect
 import csv
 import itertools
 import json
@@ -32,7 +33,31 @@ def describe(counts, **workload):
     return description
 
 
-def audit(description, limits):
+def check_fairness(turns, addresses, limits, rotate):
+    """Checks who went ahead of each thread, between its last joining the queue and its turn."""
+    groups = [address[: len(limits)] for address in addresses]
+    size = groups.count(groups[0])
+    most_neighbors = size - 1 if rotate is None else size * (rotate + 1)
+    levels = [[len(os.path.commonprefix([a, b])) for b in groups] for a in groups]
+    began = [turn["began_ns"] for turn in turns]
+    for index, waiter in enumerate(turns):
+        neighbors, runs = 0, [{} for _ in limits]
+        for at in range(bisect.bisect_right(began, waiter["queued_ns"]), index):
+            core = turns[at]["core"]
+            level = levels[waiter["core"]][core]
+            for siblings in runs[:level]:
+                siblings.clear()
+            if level == len(limits):
+                neighbors += 1
+                assert neighbors <= most_neighbors, waiter
+            else:
+                # Until the waiter's group has a turn, each sibling gets one run, within its limit.
+                run = runs[level].setdefault(groups[core][level], [])
+                run.append(at)
+                assert at - run[0] + 1 == len(run) <= limits[level], (waiter, run)
+
+
+def audit(description, limits, rotate):
     """Checks trace.csv, and returns the moves at each level, the total cost and the waits."""
     levels, workload = description["machine"], description["workload"]
     addresses = list(itertools.product(*(range(level["count"]) for level in levels)))
@@ -70,15 +95,17 @@ def audit(description, limits):
             outsiders = (t for t in later if addresses[t["core"]][: level + 1] != groups[streak[0]])
             assert all(t["queued_ns"] >= began for t in outsiders), (level, streak)
 
+    check_fairness(turns, addresses, limits, rotate)
     return moves, total, sorted(turn["began_ns"] - turn["asked_ns"] for turn in turns)
 
 
-def check_run(description, limits, *flags):
+def check_run(description, limits, active=None, rotate=None):
+    flags = () if active is None else ("--active", active, "--rotate", rotate)
     if limits:
         flags += ("--limits", ",".join(map(str, limits)))
     result = nearby("run", "machine.json", "--trace", "trace.csv", *flags)
     assert result.returncode == 0, result.stderr
-    moves, total, waits = audit(description, limits)
+    moves, total, waits = audit(description, limits, rotate)
     lines = result.stdout.splitlines()
     assert [numbers(line)[0] for line in lines[7:-1]] == moves
     assert numbers(lines[-1]) == [sum(moves), total]
@@ -98,13 +125,23 @@ def check_random_runs():
             data=[{"lines": 1, "touched": 1}, {"lines": 9, "touched": 3}][: rng.randint(0, 2)],
         )
         limits = [rng.choice([1, 2, 5, 20]) for _ in counts[1:]]
-        check_run(description, limits, *rng.choice([(), ("--active", 1, "--rotate", 3)]))
+        check_run(description, limits, *rng.choice([(), (1, 3)]))
+
+
+def check_crowded_runs():
+    shapes = [([32], []), ([6, 8], [4]), ([4, 3, 5], [6, 2])]
+    for (counts, limits), patience_ns in itertools.product(shapes, [None, 4000]):
+        description = describe(
+            counts, turns=1500, hold_ns=100, think_ns=50, patience_ns=patience_ns, data=[]
+        )
+        check_run(description, limits)
+        check_run(description, limits, active=2, rotate=3)
 
 
 def check_largest_machine():
     data = [{"lines": 2**32, "touched": 2}, {"lines": 8, "touched": 4}]
     description = describe([4, 8, 8], turns=20000, hold_ns=10**9, think_ns=10**9, data=data)
-    check_run(description, [64, 16], "--active", 4)
+    check_run(description, [64, 16], active=4, rotate=16)
 
 
 def check_tune():
@@ -121,7 +158,8 @@ def check_tune():
         table, verdict = result.stdout.split("\n\n")
         setting, cost, waiting = (line[13:] for line in verdict.splitlines())
         limits = re.match(r"--limits (\d+),(\d+)", setting).groups()
-        _, total, waits = audit(description, [int(limit) for limit in limits])
+        rotate = 16 if "--rotate 16" in setting else None
+        _, total, waits = audit(description, [int(limit) for limit in limits], rotate)
         assert numbers(waiting) == [waits[1979], target] and waits[1979] <= target
 
         rows = [re.split(r"  +", row) for row in table.splitlines()[1:]]
@@ -134,5 +172,6 @@ def check_tune():
 
 
 check_random_runs()
+check_crowded_runs()
 check_tune()
 check_largest_machine()
