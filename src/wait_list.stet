@@ -22,8 +22,10 @@ pub type WaitList {
     none => @passive.is_empty()
   }
 
+  claim every method { @sidelining == old @sidelining }
+
 pub fn WaitList.new(sidelining: Sidelining?) -> WaitList {
-  claim result.is_empty()
+  claim result.is_empty() and result.sidelining == sidelining
 
   WaitList { sidelining }
 }
@@ -33,13 +35,76 @@ pub fn WaitList.is_empty(self) -> Bool { @active.is_empty() and @passive.is_empt
 pub fn WaitList.has(self, member: Core) -> Bool { @active.has(member) or @passive.has(member) }
 
 pub fn WaitList.has_other_than(self, member: Core) -> Bool {
+  claim if not result {
+    every core: Core {
+      if @has(core) { core == member }
+    }
+  }
+
   @active.size + @passive.size > Int(@has(member))
+}
+
+// The most members that can be served before this one, whoever comes or goes meanwhile.
+pub spec fn WaitList.most_ahead_of(self, member: Core) -> Int {
+  opaque
+
+  claim if @has(member) { 0 <= result < @longest_wait() }
+
+  rule = @sidelining else return position(@active, member)
+  if @active.has(member) {
+    2 * position(@active, member) + Int(@overtakes == rule.rotate)
+  } else {
+    position(@passive, member) * (rule.rotate + 1) + rule.rotate - @overtakes
+  }
+}
+
+// Everyone who waits now is among the next this many to be served.
+pub spec fn WaitList.longest_wait(self) -> Int {
+  size = @active.size + @passive.size
+  if @sidelining is some(rule) { size * (rule.rotate + 1) } else { size }
+}
+
+// Whether the member will be served before the rival, who needn't be waiting yet.
+pub spec fn WaitList.is_ahead(self, member: Core, rival: Core) -> Bool {
+  opaque
+
+  claim if result { @has(member) and member != rival }
+
+  @sidelining is none and position(@active, member) < position(@active, rival)
+}
+
+// Someone who isn't in the line would join at its end.
+spec fn position(line: [Core], member: Core) -> Int {
+  claim 0 <= result <= line.size and (result < line.size) == line.has(member)
+
+  line.find(member) else line.size
+}
+
+proof fn leaving_closes_the_gap(line: [Core], leaver: Core, member: Core) {
+  require line.count_of(leaver) <= 1
+  claim if member != leaver {
+    position(line.filter(core => core != leaver), member)
+      == position(line, member) - Int(position(line, leaver) < position(line, member))
+  }
+
+  if not line.is_empty() {
+    leaving_closes_the_gap(line[..line.size - 1], leaver, member)
+  }
 }
 
 // A member that already waits keeps its place.
 pub fn WaitList.add(edit self, member: Core) {
   claim every core: Core { @has(core) == (core == member or (old self).has(core)) }
   claim (old @passive).is_prefix_of(@passive) and @overtakes == old @overtakes
+  claim every core: Core {
+    if (old self).has(core) { @most_ahead_of(core) == (old self).most_ahead_of(core) }
+  }
+
+  claim every core: Core {
+    every rival: Core {
+      if (old self).is_ahead(core, rival) { @is_ahead(core, rival) }
+    }
+  }
 
   if @has(member) { return }
   if @sidelining is some(rule) and @active.size >= rule.active {
@@ -54,11 +119,39 @@ pub fn WaitList.remove(edit self, member: Core) -> Bool {
   claim result == (old self).has(member)
   claim every core: Core { @has(core) == (core != member and (old self).has(core)) }
   claim @passive == (old @passive).filter(core => core != member) and @overtakes == old @overtakes
+  claim every core: Core {
+    if @has(core) { @most_ahead_of(core) <= (old self).most_ahead_of(core) }
+  }
+
+  claim every core: Core {
+    every rival: Core {
+      if @has(core)
+          and @sidelining is none
+          and (rival == member or (old self).is_ahead(core, rival)) {
+        @is_ahead(core, rival)
+      }
+    }
+  }
 
   was_waiting = @has(member)
-  @active.retain(core => core != member)
-  @passive.retain(core => core != member)
+  leave(edit @active, member)
+  leave(edit @passive, member)
   was_waiting
+}
+
+fn leave(edit line: List<Core>, leaver: Core) {
+  proved require line.count_of(leaver) <= 1
+  claim line == (old line).filter(core => core != leaver)
+  claim every core: Core {
+    was_at = position(old line, core)
+    if core != leaver {
+      position(line, core) == was_at - Int(position(old line, leaver) < was_at)
+    }
+  } by {
+    leaving_closes_the_gap(old line, leaver, core)
+  }
+
+  line.retain(core => core != leaver)
 }
 
 // Removes and returns the member whose turn it is.
@@ -74,6 +167,19 @@ pub fn WaitList.take_next(edit self) -> Core? {
   claim if (old @passive).first() is some(eldest) {
     (result == eldest and @passive == (old @passive)[1..])
       or (@passive == old @passive and @overtakes == old @overtakes + 1)
+  }
+
+  // Everyone else comes nearer to being served, and nobody is served out of order.
+  claim every core: Core {
+    if @has(core) { @most_ahead_of(core) < (old self).most_ahead_of(core) }
+  }
+
+  claim every core: Core {
+    every rival: Core {
+      if (old self).is_ahead(core, rival) {
+        result != rival and (result == core or @is_ahead(core, rival))
+      }
+    }
   }
 
   if @sidelining is some(rule) and not @passive.is_empty() {
