@@ -32,6 +32,10 @@ type Eligible = anyone | others | nobody
 
 pub Queue is Queues {
   fn enlist(edit self, _queue: Int, member: Core) -> Enlisted {
+    // Whoever finds the baton at rest takes it along, so it doesn't rest beside a waiter.
+    claim @waiters.has(member) and @baton is not :resting(_)
+    claim (result is :was_free(_)) == (old @baton is :resting(_))
+
     @waiters.add(member)
     match @baton {
       :elsewhere => :baton_is_elsewhere
@@ -41,6 +45,9 @@ pub Queue is Queues {
   }
 
   fn pass(edit self, queue: Int, visit: Visit, take baton: Baton) -> Passed {
+    claim is_choice(old @waiters, @waiters, visit, result.chosen())
+    claim is_fair(old @waiters, @waiters, visit, result.chosen())
+
     match @choose(visit) {
       some(core) if @is_leaf => {
         @baton = :offered(core, baton)
@@ -62,6 +69,12 @@ pub Queue is Queues {
   }
 
   fn withdraw(edit self, _queue: Int, core: Core) -> Baton? {
+    // The thread takes the baton if it has come, and otherwise leaves the list. No other does.
+    claim (result is not none) == (old @baton is :offered(to, _) and to == core)
+    claim every other: Core {
+      @waiters.has(other) == ((old @waiters).has(other) and (other != core or result is not none))
+    }
+
     if @baton is :offered(to, _) and to == core { return @lend() }
     if not @waiters.remove(core) { panic("a thread that joined is either waiting or chosen") }
     none
@@ -80,9 +93,56 @@ fn Queue.lend(edit self) -> Baton {
 }
 
 fn Queue.choose(edit self, visit: Visit) -> Core? {
+  claim is_choice(old @waiters, @waiters, visit, result)
+  claim is_fair(old @waiters, @waiters, visit, result)
+
   home = visit.home else return @waiters.take_next()
   was_listed = @waiters.remove(home)
   other = if visit.eligible is :nobody { none } else { @waiters.take_next() }
   if was_listed or visit.is_home_waiting { @waiters.add(home) }
   if other is none and visit.eligible is :anyone { @waiters.take_next() } else { other }
+}
+
+spec fn Passed.chosen(self) -> Core? {
+  match self {
+    :up(_, _) => none
+    :down(member, _) => member
+    :stopped(successor) => successor
+  }
+}
+
+// Whether a visit chose an eligible member if there was one, and left all the others listed.
+spec fn is_choice(before: WaitList, after: WaitList, visit: Visit, chosen: Core?) -> Bool {
+  after.sidelining == before.sidelining
+    and (if chosen is some(next) { visit.may_choose(before, next) })
+    and every member: Core {
+      after.has(member) == (visit.finds_waiting(before, member) and chosen != member)
+        and if visit.may_choose(before, member) {
+          chosen is not none and (chosen != visit.home or chosen == member)
+        }
+    }
+}
+
+spec fn Visit.finds_waiting(self, waiters: WaitList, member: Core) -> Bool {
+  waiters.has(member) or (@home == member and @is_home_waiting)
+}
+
+spec fn Visit.may_choose(self, waiters: WaitList, member: Core) -> Bool {
+  @finds_waiting(waiters, member)
+    and (@home is none or @eligible is :anyone or (@eligible is :others and @home != member))
+}
+
+// Whether a visit left its home behind all the others, and brought those no further from a turn.
+spec fn is_fair(before: WaitList, after: WaitList, visit: Visit, chosen: Core?) -> Bool {
+  every member: Core {
+    if before.has(member) and visit.home != member {
+      (chosen == member
+          or after.most_ahead_of(member) <= before.most_ahead_of(member) - Int(chosen is not none))
+        and every rival: Core {
+          if before.is_ahead(member, rival) or (visit.home == rival and before.sidelining is none) {
+            chosen != rival and (chosen == member or after.is_ahead(member, rival))
+          }
+        }
+    }
+  }
 }

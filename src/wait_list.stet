@@ -68,7 +68,7 @@ pub spec fn WaitList.longest_wait(self) -> Int {
 pub spec fn WaitList.is_ahead(self, member: Core, rival: Core) -> Bool {
   opaque
 
-  claim if result { @has(member) and member != rival }
+  claim if result { @has(member) and member != rival and @sidelining is none }
 
   @sidelining is none and position(@active, member) < position(@active, rival)
 }
