@@ -12,6 +12,9 @@ pub type CoreCount = Int where 1 <= it <= max_cores
 // `spans` has the number of cores in one unit of each level, so it ends with 1.
 pub type Hierarchy { pub readonly core_count: CoreCount, pub readonly spans: List<CoreCount> }
   where spans.size >= 1 and spans[spans.size - 1] == 1
+  // No unit lies across the edge of the machine, or of a larger unit.
+  claim every span in @spans { @core_count % span == 0 }
+  claim every level in 1..@spans.size { @spans[level - 1] % @spans[level] == 0 }
 
 // `counts` says how many units of each level are in one unit of the level above. Returns none if
 // there's no level, or too many cores.
@@ -30,6 +33,8 @@ pub fn Hierarchy.of(counts: [CoreCount]) -> Hierarchy? {
   for at, count in reverse counts {
     invariant cores == cores_in(counts[at..]) and spans.size == counts.size - at
     invariant every index, span in spans { span == cores_in(counts[at + index + 1..]) }
+    invariant every span in spans { cores % span == 0 }
+    invariant every level in 1..spans.size { spans[level - 1] % spans[level] == 0 }
 
     proof part_is_no_larger(counts, at)
     spans.insert(0, cores)

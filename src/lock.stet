@@ -6,7 +6,7 @@
 //
 // Each queue has a latch of its own, and no thread ever holds two. So a call is a series of steps,
 // between which any other thread may act. Nothing here blocks: the caller decides how to sleep.
-part queues
+part queues, proofs/tree
 
 import ./hierarchy { Core, Hierarchy }
 import ./wait_list { Count, Sidelining, WaitList }
@@ -20,10 +20,20 @@ type TurnsLeft = Int where 0 <= it
 // The lock's fixed plan. Its state is in the Queues port. The queue at depth 0 is the machine's,
 // and the members of a queue at depth d are units of level d, each named by its first core.
 pub type Lock { hierarchy: Hierarchy, limits: List<Count>, first_queues: List<Size> }
+  claim @first_queues.size == @hierarchy.spans.size and @hierarchy.spans.size == @limits.size + 1
+  claim every depth, first in @first_queues {
+    if depth <= 1 {
+      first == depth
+    } else {
+      first >= 1
+        and first == @first_queues[depth - 1] + @hierarchy.core_count / @hierarchy.spans[depth - 2]
+    }
+  }
 
 // `limits` has the most consecutive turns for a group of each level but the cores'.
 pub fn Lock.new(hierarchy: Hierarchy, limits: [Count]) -> Lock {
   require limits.size == hierarchy.level_count() - 1
+  claim result.hierarchy == hierarchy and result.limits == limits
 
   var first_queues: List<Size> = [0], count = 1
   for level in 0..limits.size {
@@ -172,7 +182,14 @@ fn Lock.plan_visit(self, trip: Trip, last_holder: Core) -> Visit {
 fn Lock.leaf_depth(self) -> Size { @limits.size }
 
 fn Lock.queue(self, depth: Size, core: Core) -> Size {
+  claim depth <= @limits.size and result == @index(depth, core)
+
   if depth == 0 { 0 } else { @first_queues[depth] + @hierarchy.unit(depth - 1, core) }
 }
 
-fn Lock.member(self, depth: Size, core: Core) -> Core { core - core % @hierarchy.spans[depth] }
+fn Lock.member(self, depth: Size, core: Core) -> Core {
+  claim depth <= @limits.size and result == @first_core(depth, core)
+  claim @shared(result, core) > depth by { first_core_is_inside(self, depth, core) }
+
+  core - core % @hierarchy.spans[depth]
+}
