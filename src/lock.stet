@@ -6,10 +6,10 @@
 //
 // Each queue has a latch of its own, and no thread ever holds two. So a call is a series of steps,
 // between which any other thread may act. Nothing here blocks: the caller decides how to sleep.
-part queues, proofs/tree
+part queues, interleaving, proofs/tree, proofs/steps, proofs/baton
 
 import ./hierarchy { Core, Hierarchy }
-import ./wait_list { Count, Sidelining, WaitList }
+import ./wait_list { Count, Sidelining, WaitList, is_addition, is_removal }
 
 // It can't be copied, and only `Lock.new_queues` makes one, so two threads can never both have it.
 // For each level of groups, `turns_left` has how many more turns in a row `last_holder`'s may take.
@@ -46,6 +46,13 @@ pub fn Lock.new(hierarchy: Hierarchy, limits: [Count]) -> Lock {
 
 // Returns the providers of Queues for a lock that's free. Only threads are sidelined, never groups.
 pub fn Lock.new_queues(self, sidelining: Sidelining?) -> List<Queue> {
+  claim result.size == @queue_count()
+  claim every at, queue in result {
+    @suits(at, queue)
+      and queue.waiters.is_empty()
+      and if at == 0 { queue.baton is :resting(_) } else { queue.baton is :elsewhere }
+  }
+
   last_queue = @queue(@leaf_depth(), @hierarchy.core_count - 1)
   var queues = List.filled_by(last_queue + 1, index => {
     is_leaf = index >= @first_queues[@leaf_depth()]
@@ -117,6 +124,8 @@ fn Lock.enlist(self, core: Core, depth: Size) -> Errand {
 }
 
 fn Lock.end_turn(self, core: Core, take baton: Baton) -> Errand {
+  claim result is :survey(_, counted) | :carry(_, counted) and counted.last_holder == core
+
   for level, limit in @limits {
     is_same_group = @hierarchy.unit(level, core) == @hierarchy.unit(level, baton.last_holder)
     allowance = if is_same_group { baton.turns_left[level] } else { limit }
@@ -167,6 +176,10 @@ fn Lock.carry(self, trip: Trip, take baton: Baton) -> Errand {
 }
 
 fn Lock.plan_visit(self, trip: Trip, last_holder: Core) -> Visit {
+  claim if trip.depth <= @limits.size and @has_core(trip.core) and @has_core(last_holder) {
+    result == @visit(trip, last_holder)
+  }
+
   depth = trip.depth
   :from_below(left_waiters) = trip.arrival else return Visit { home: none }
   if @queue(depth, trip.core) != @queue(depth, last_holder) { return Visit { home: none } }

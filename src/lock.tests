@@ -68,6 +68,17 @@ test "the lock passes over a group whose only waiter timed out" {
   }
 }
 
+test "the interleavings that the claims are about have the same turns as calls of the lock" {
+  lock = lock_of([2, 2], [1])
+
+  // Core 0 takes the free lock, the others join, and core 2 times out. Core 0 then hands over to
+  // core 3, which hands over to core 1.
+  steps: List<(Core, Size)> = [(0, 5), (1, 1), (2, 3), (3, 2), (0, 5), (3, 6), (1, 2)]
+  schedule = steps.flat_map(((core, count)) => List.filled(count, core))
+  expect interleave(lock, none, schedule).turns == [0, 3, 1]
+  expect order_of_turns(lock, [0, 1, 3], 3) == [0, 3, 1]
+}
+
 // The next tests run the lock's real steps in every possible order. Threads ask again and again,
 // and may give up at any moment. That has finitely many states, so the search is complete.
 

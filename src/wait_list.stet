@@ -30,7 +30,12 @@ pub fn WaitList.new(sidelining: Sidelining?) -> WaitList {
   WaitList { sidelining }
 }
 
-pub fn WaitList.is_empty(self) -> Bool { @active.is_empty() and @passive.is_empty() }
+pub fn WaitList.is_empty(self) -> Bool {
+  claim result == every core: Core { not @has(core) }
+
+  prove if (@active.first() else @passive.first()) is some(first) { @has(first) }
+  @active.is_empty() and @passive.is_empty()
+}
 
 pub fn WaitList.has(self, member: Core) -> Bool { @active.has(member) or @passive.has(member) }
 
@@ -69,6 +74,7 @@ pub spec fn WaitList.is_ahead(self, member: Core, rival: Core) -> Bool {
   opaque
 
   claim if result { @has(member) and member != rival and @sidelining is none }
+  claim if @has(member) and not @has(rival) and @sidelining is none { result }
 
   @sidelining is none and position(@active, member) < position(@active, rival)
 }
@@ -96,15 +102,7 @@ proof fn leaving_closes_the_gap(line: [Core], leaver: Core, member: Core) {
 pub fn WaitList.add(edit self, member: Core) {
   claim every core: Core { @has(core) == (core == member or (old self).has(core)) }
   claim (old @passive).is_prefix_of(@passive) and @overtakes == old @overtakes
-  claim every core: Core {
-    if (old self).has(core) { @most_ahead_of(core) == (old self).most_ahead_of(core) }
-  }
-
-  claim every core: Core {
-    every rival: Core {
-      if (old self).is_ahead(core, rival) { @is_ahead(core, rival) }
-    }
-  }
+  claim is_addition(old self, self, member)
 
   if @has(member) { return }
   if @sidelining is some(rule) and @active.size >= rule.active {
@@ -114,24 +112,34 @@ pub fn WaitList.add(edit self, member: Core) {
   }
 }
 
+// Whether the member joined, and moved nobody back.
+pub spec fn is_addition(before: WaitList, after: WaitList, member: Core) -> Bool {
+  after.has(member) and every core: Core {
+    after.has(core) == (core == member or before.has(core))
+      and if before.has(core) { keeps_place(before, after, core) }
+  }
+}
+
+// Whether the member left, and moved nobody back.
+pub spec fn is_removal(before: WaitList, after: WaitList, member: Core) -> Bool {
+  every core: Core {
+    after.has(core) == (core != member and before.has(core))
+      and if after.has(core) { keeps_place(before, after, core) }
+  }
+}
+
+spec fn keeps_place(before: WaitList, after: WaitList, member: Core) -> Bool {
+  after.most_ahead_of(member) <= before.most_ahead_of(member) and every rival: Core {
+    if before.is_ahead(member, rival) { after.is_ahead(member, rival) }
+  }
+}
+
 // Returns whether the member was waiting.
 pub fn WaitList.remove(edit self, member: Core) -> Bool {
   claim result == (old self).has(member)
   claim every core: Core { @has(core) == (core != member and (old self).has(core)) }
   claim @passive == (old @passive).filter(core => core != member) and @overtakes == old @overtakes
-  claim every core: Core {
-    if @has(core) { @most_ahead_of(core) <= (old self).most_ahead_of(core) }
-  }
-
-  claim every core: Core {
-    every rival: Core {
-      if @has(core)
-          and @sidelining is none
-          and (rival == member or (old self).is_ahead(core, rival)) {
-        @is_ahead(core, rival)
-      }
-    }
-  }
+  claim is_removal(old self, self, member)
 
   was_waiting = @has(member)
   leave(edit @active, member)

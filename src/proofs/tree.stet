@@ -121,8 +121,15 @@ proof fn queue_exists(lock: Lock, depth: Int, core: Core) {
 
   about lock.index(depth, core)
   claim lock.index(depth, core) < lock.queue_count()
+  claim (lock.index(depth, core) >= lock.first_queues[lock.limits.size])
+    == (depth == lock.limits.size)
 
   if depth < lock.limits.size {
     deeper_queues_come_later(lock, depth, core, lock.limits.size)
   }
+}
+
+spec fn Lock.suits(self, at: Int, queue: Queue) -> Bool {
+  queue.is_leaf == (at >= @first_queues[@limits.size])
+    and (queue.is_leaf or queue.waiters.sidelining is none)
 }

@@ -1,0 +1,157 @@
+// The lock's rules, for any tree, any limits, and any order of the threads' steps.
+//
+// A claim can't follow real threads. But each step of theirs is one call of one latched queue, so
+// whatever they do is some series of steps, and `interleave` runs the lock's own code on any such
+// series. The command never calls it.
+part of lock
+
+type Activity = idle | joining(Errand) | waiting | holding(Baton) | releasing(Errand)
+
+// `threads` has an item for each core, and `turns` has the core of each turn that has ended.
+pub type Snapshot {
+  lock: Lock,
+  tree: Tree,
+  threads: List<Activity>,
+  turns: List<Core> = [],
+  place: ProofOnly<Place>,
+}
+  claim @threads.size == @lock.hierarchy.core_count and @tree.queues.size == @lock.queue_count()
+  claim every at, queue in @tree.queues { @lock.suits(at, queue) }
+
+// Starts with a free lock, and has each thread that's listed take its next step. A thread asks
+// again and again, and a waiter that's picked before the baton has come times out.
+pub fn interleave(lock: Lock, sidelining: Sidelining?, schedule: [Core]) -> Snapshot {
+  claim result.lock == lock
+
+  // Only one thread holds the lock.
+  claim every a: Core {
+    every b: Core {
+      if result.is_holding(a) and result.is_holding(b) { a == b }
+    }
+  } by {
+    sound_at(result, 0, a)
+    sound_at(result, 0, b)
+  }
+
+  // It's never left for a thread that has given up. So one that times out during a handoff either
+  // takes the lock or is passed over.
+  claim every core: Core {
+    if result.is_offered(core) { result.threads[core].wants_lock() }
+  } by {
+    sound_at(result, result.leaf(), core)
+  }
+
+  // It's never idle while a thread waits.
+  claim every core: Core {
+    if result.threads.get(core) is some(:waiting) { result.is_busy() }
+  } by {
+    waiter_keeps_it_busy(result, core)
+  }
+
+  var snapshot = Snapshot.new(lock, sidelining)
+  for core in schedule {
+    invariant snapshot.lock == lock and snapshot.is_sound()
+
+    spec before = snapshot
+    _ = snapshot.advance(core)
+    proof stays_sound(before, snapshot, core)
+  }
+
+  snapshot
+}
+
+spec fn Snapshot.is_holding(self, core: Core) -> Bool { @threads.get(core) is some(:holding(_)) }
+
+spec fn Snapshot.is_offered(self, core: Core) -> Bool {
+  core < @threads.size and @queue(@leaf(), core).baton is :offered(to, _) and to == core
+}
+
+// Whether some thread holds the lock, is passing it on, or will get it at its next look.
+spec fn Snapshot.is_busy(self) -> Bool {
+  any core: Core {
+    core < @threads.size and (@threads[core].baton() is not none or @is_offered(core))
+  }
+}
+
+spec fn Activity.wants_lock(self) -> Bool { self is :joining(_) | :waiting }
+
+spec fn Activity.baton(self) -> Baton? {
+  match self {
+    :holding(baton) | :releasing(:survey(_, baton)) => baton
+    :joining(:carry(_, baton)) | :releasing(:carry(_, baton)) => baton
+    else => none
+  }
+}
+
+fn Snapshot.new(lock: Lock, sidelining: Sidelining?) -> Snapshot {
+  claim result.lock == lock and result.is_sound()
+
+  Snapshot {
+    lock,
+    tree: Tree { queues: lock.new_queues(sidelining) },
+    threads: List.filled_by(lock.hierarchy.core_count, _ => Activity.idle),
+    place: proof_only(:resting),
+  }
+}
+
+// Has the core's thread take one step, and returns the thread that it's then told to wake.
+fn Snapshot.advance(edit self, core: Core) -> Core? {
+  proved require @is_sound()
+  claim (old self).leads_to(self, core)
+
+  // A thread that makes an offer is told whom to wake.
+  claim every other: Core {
+    if @is_offered(other) and not (old self).is_offered(other) { result == other }
+  }
+
+  proof if core < @threads.size { sound_at_site(self, core) }
+  if @threads[core] is :holding(_) { @turns.push(core) }
+  activity = replace(edit @threads[core], :idle)
+  spec was_carrying = activity is :joining(:carry(_, _)) | :releasing(:carry(_, _))
+  next: Activity = with Queues = edit @tree {
+    match take activity {
+      :idle => :joining(@lock.step(core, :enlist(@lock.leaf_depth())))
+      :joining(errand) => :joining(@lock.step(core, errand))
+      :waiting => match @lock.stop_waiting(core) {
+        some(baton) => :holding(baton)
+        none => :idle
+      }
+      :holding(baton) => :releasing(@lock.end_turn(core, baton))
+      :releasing(errand) => :releasing(@lock.step(core, errand))
+    }
+  }
+
+  successor = if next is :joining(:done(told)) | :releasing(:done(told)) { told } else { none }
+  @place = proof_only(next.place(core) else if was_carrying { left_for(successor) } else { @place })
+  @threads[core] = match take next {
+    :joining(:done(_)) => :waiting
+    :releasing(:done(_)) => :idle
+    other => other
+  }
+
+  spec was = (old @threads)[core]
+  prove if was is :idle { (old self).enlists(self, core, @leaf()) }
+  prove if was is :joining(:enlist(depth)) { (old self).enlists(self, core, depth) }
+  prove if was is :waiting { (old self).withdraws(self, core) }
+  prove if was is :holding(_) | :releasing(:survey(_, _)) { (old self).surveys(self, core) }
+  prove if was is :joining(:carry(trip, _)) { (old self).carries(self, core, trip) }
+  prove if was is :releasing(:carry(trip, _)) { (old self).carries(self, core, trip) }
+  successor
+}
+
+// The queues, for one thread at a time.
+type Tree { queues: List<Queue> }
+
+Tree is Queues {
+  fn enlist(edit self, at: Int, member: Core) -> Enlisted { @queues[at].enlist(at, member) }
+
+  fn pass(edit self, at: Int, visit: Visit, take baton: Baton) -> Passed {
+    @queues[at].pass(at, visit, baton)
+  }
+
+  fn withdraw(edit self, at: Int, core: Core) -> Baton? { @queues[at].withdraw(at, core) }
+
+  fn is_offered(self, at: Int, core: Core) -> Bool { @queues[at].is_offered(at, core) }
+
+  fn has_other_than(self, at: Int, member: Core) -> Bool { @queues[at].has_other_than(at, member) }
+}
