@@ -5,7 +5,10 @@
 // series. The command never calls it.
 part of lock
 
-type Activity = idle | joining(Errand) | waiting | holding(Baton) | releasing(Errand)
+type Activity = idle | joining(Errand) | waiting(Stay) | holding(Baton) | releasing(Errand)
+
+// One wait, which began when `since` turns had ended.
+data Stay { since: Size }
 
 // `threads` has an item for each core, and `turns` has the core of each turn that has ended.
 pub type Snapshot {
@@ -43,24 +46,55 @@ pub fn interleave(lock: Lock, sidelining: Sidelining?, schedule: [Core]) -> Snap
 
   // It's never idle while a thread waits.
   claim every core: Core {
-    if result.threads.get(core) is some(:waiting) { result.is_busy() }
+    if result.threads.get(core) is some(:waiting(_)) { result.is_busy() }
   } by {
     waiter_keeps_it_busy(result, core)
   }
 
+  // No group exceeds its limit of consecutive turns while a thread outside it waits.
+  claim every holder: Core {
+    every waiter: Core {
+      every level, limit in lock.limits {
+        if result.is_holding(holder)
+            and result.is_owed(waiter)
+            and lock.shared(holder, waiter) <= level {
+          lock.streak(result.turns + [holder], level) <= limit
+        }
+      }
+    }
+  } by {
+    holder_is_within_limit(result, holder, waiter, level)
+  }
+
   var snapshot = Snapshot.new(lock, sidelining)
   for core in schedule {
-    invariant snapshot.lock == lock and snapshot.is_sound()
+    invariant snapshot.lock == lock and snapshot.is_sound() and snapshot.keeps_limits()
 
     spec before = snapshot
     _ = snapshot.advance(core)
     proof stays_sound(before, snapshot, core)
+    proof step_keeps_limits(before, snapshot, core)
   }
 
   snapshot
 }
 
 spec fn Snapshot.is_holding(self, core: Core) -> Bool { @threads.get(core) is some(:holding(_)) }
+
+// A thread that began to wait after the last turn ended may have been too late for that handoff.
+spec fn Snapshot.is_owed(self, core: Core) -> Bool {
+  @threads.get(core) is some(:waiting(stay)) and stay.since < @turns.size
+}
+
+// How many of the latest turns went to one group of this level.
+spec fn Lock.streak(self, turns: [Core], level: Int) -> Int {
+  claim result >= 0
+
+  if turns.size <= 1 { return turns.size }
+  earlier = turns[..turns.size - 1]
+  is_same_group = level < @shared(turns[turns.size - 1], turns[turns.size - 2])
+  if is_same_group { @streak(earlier, level) + 1 } else { 1 }
+}
 
 spec fn Snapshot.is_offered(self, core: Core) -> Bool {
   core < @threads.size and @queue(@leaf(), core).baton is :offered(to, _) and to == core
@@ -73,7 +107,7 @@ spec fn Snapshot.is_busy(self) -> Bool {
   }
 }
 
-spec fn Activity.wants_lock(self) -> Bool { self is :joining(_) | :waiting }
+spec fn Activity.wants_lock(self) -> Bool { self is :joining(_) | :waiting(_) }
 
 spec fn Activity.baton(self) -> Baton? {
   match self {
@@ -84,7 +118,7 @@ spec fn Activity.baton(self) -> Baton? {
 }
 
 fn Snapshot.new(lock: Lock, sidelining: Sidelining?) -> Snapshot {
-  claim result.lock == lock and result.is_sound()
+  claim result.lock == lock and result.is_sound() and result.keeps_limits()
 
   Snapshot {
     lock,
@@ -112,7 +146,7 @@ fn Snapshot.advance(edit self, core: Core) -> Core? {
     match take activity {
       :idle => :joining(@lock.step(core, :enlist(@lock.leaf_depth())))
       :joining(errand) => :joining(@lock.step(core, errand))
-      :waiting => match @lock.stop_waiting(core) {
+      :waiting(_) => match @lock.stop_waiting(core) {
         some(baton) => :holding(baton)
         none => :idle
       }
@@ -124,18 +158,30 @@ fn Snapshot.advance(edit self, core: Core) -> Core? {
   successor = if next is :joining(:done(told)) | :releasing(:done(told)) { told } else { none }
   @place = proof_only(next.place(core) else if was_carrying { left_for(successor) } else { @place })
   @threads[core] = match take next {
-    :joining(:done(_)) => :waiting
+    :joining(:done(_)) => :waiting(Stay { since: @turns.size })
     :releasing(:done(_)) => :idle
     other => other
   }
 
   spec was = (old @threads)[core]
+  proof if was is :holding(held) and @threads[core].baton() is some(counted) {
+    count_follows_turns(@lock, held, counted, old @turns, core)
+  }
+
   prove if was is :idle { (old self).enlists(self, core, @leaf()) }
   prove if was is :joining(:enlist(depth)) { (old self).enlists(self, core, depth) }
-  prove if was is :waiting { (old self).withdraws(self, core) }
+  prove if was is :waiting(_) { (old self).withdraws(self, core) }
   prove if was is :holding(_) | :releasing(:survey(_, _)) { (old self).surveys(self, core) }
-  prove if was is :joining(:carry(trip, _)) { (old self).carries(self, core, trip) }
-  prove if was is :releasing(:carry(trip, _)) { (old self).carries(self, core, trip) }
+  proof if was is :joining(:carry(trip, _)) | :releasing(:carry(trip, _)) {
+    before = (old self).queue(trip.depth, trip.core).waiters
+    after = @queue(trip.depth, trip.core).waiters
+    visit = @lock.visit(trip, @last_holder())
+    prove is_choice(before, after, visit, @place.chosen())
+    prove is_fair(before, after, visit, @place.chosen())
+    prove (old self).changes_only(self, trip.depth, trip.core)
+    prove (old self).carries(self, core, trip)
+  }
+
   successor
 }
 

@@ -6,7 +6,7 @@
 //
 // Each queue has a latch of its own, and no thread ever holds two. So a call is a series of steps,
 // between which any other thread may act. Nothing here blocks: the caller decides how to sleep.
-part queues, interleaving, proofs/tree, proofs/steps, proofs/baton
+part queues, interleaving, proofs/tree, proofs/steps, proofs/baton, proofs/limits
 
 import ./hierarchy { Core, Hierarchy }
 import ./wait_list { Count, Sidelining, WaitList, is_addition, is_removal }
@@ -50,7 +50,11 @@ pub fn Lock.new_queues(self, sidelining: Sidelining?) -> List<Queue> {
   claim every at, queue in result {
     @suits(at, queue)
       and queue.waiters.is_empty()
-      and if at == 0 { queue.baton is :resting(_) } else { queue.baton is :elsewhere }
+      and if at == 0 {
+        queue.baton is :resting(baton) and @has_counted(baton, [])
+      } else {
+        queue.baton is :elsewhere
+      }
   }
 
   last_queue = @queue(@leaf_depth(), @hierarchy.core_count - 1)
@@ -124,9 +128,17 @@ fn Lock.enlist(self, core: Core, depth: Size) -> Errand {
 }
 
 fn Lock.end_turn(self, core: Core, take baton: Baton) -> Errand {
-  claim result is :survey(_, counted) | :carry(_, counted) and counted.last_holder == core
+  claim result is :survey(_, counted) | :carry(_, counted)
+    and @counts_turn(old baton, counted, core)
+  claim match result {
+    :survey(depth, _) => depth == 0 and (old baton).turns_left.size > 0
+    :carry(trip, counted) => not counted.turns_left.has(0)
+      and trip == Trip { depth: @limits.size, core, arrival: :from_below(false) }
+    else => false
+  }
 
   for level, limit in @limits {
+    proof shares_outer_levels(self, level, core, baton.last_holder)
     is_same_group = @hierarchy.unit(level, core) == @hierarchy.unit(level, baton.last_holder)
     allowance = if is_same_group { baton.turns_left[level] } else { limit }
 

@@ -113,6 +113,8 @@ spec fn Passed.chosen(self) -> Core? {
 
 // Whether a visit chose an eligible member if there was one, and left all the others listed.
 spec fn is_choice(before: WaitList, after: WaitList, visit: Visit, chosen: Core?) -> Bool {
+  opaque
+
   after.sidelining == before.sidelining
     and (if chosen is some(next) { visit.may_choose(before, next) })
     and every member: Core {
@@ -134,6 +136,8 @@ spec fn Visit.may_choose(self, waiters: WaitList, member: Core) -> Bool {
 
 // Whether a visit left its home behind all the others, and brought those no further from a turn.
 spec fn is_fair(before: WaitList, after: WaitList, visit: Visit, chosen: Core?) -> Bool {
+  opaque
+
   every member: Core {
     if before.has(member) and visit.home != member {
       (chosen == member

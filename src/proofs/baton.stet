@@ -45,7 +45,7 @@ spec fn Snapshot.is_listed(self, depth: Int, core: Core) -> Bool {
 spec fn Snapshot.has_carrier(self) -> Bool {
   @has_queue(@baton_depth(), @baton_core())
     and @last_holder() < @threads.size
-    and (if @place is :surveying(core, _) { core == @last_holder() })
+    and (if @place is :surveying(core, depth) { core == @last_holder() and depth < @leaf() })
     and (if @place is :held(core) | :surveying(core, _) | :moving(core, _) {
       core < @threads.size and @threads[core].place(core) == @place
     })
@@ -64,7 +64,7 @@ spec fn Snapshot.fits_thread(self, core: Core) -> Bool {
   @is_current(thread.baton())
     and Int(thread.wants_lock()) == Int(@is_listed(@leaf(), core)) + Int(@place == :offered(core))
     and match thread {
-      :idle | :waiting => true
+      :idle | :waiting(_) => true
       :joining(:enlist(depth)) => depth < @leaf()
       else => thread.place(core) == @place
     }
@@ -299,8 +299,8 @@ proof fn stays_sound(before: Snapshot, after: Snapshot, actor: Core) {
 }
 
 proof fn waiter_keeps_it_busy(snapshot: Snapshot, waiter: Core) {
-  require snapshot.is_sound(), snapshot.threads.get(waiter) is some(:waiting)
-  claim snapshot.is_busy()
+  require snapshot.is_sound(), snapshot.threads.get(waiter) is some(:waiting(_))
+  claim snapshot.is_busy() and snapshot.place is not :resting
 
   core = snapshot.baton_core()
   sound_at(snapshot, 0, waiter)

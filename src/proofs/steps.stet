@@ -50,7 +50,7 @@ spec fn Snapshot.leads_to(self, next: Snapshot, core: Core) -> Bool {
     and match @threads[core] {
       :idle => @enlists(next, core, @leaf())
       :joining(:enlist(depth)) => @enlists(next, core, depth)
-      :waiting => @withdraws(next, core)
+      :waiting(_) => @withdraws(next, core)
       :holding(_) | :releasing(:survey(_, _)) => @surveys(next, core)
       :joining(:carry(trip, _)) | :releasing(:carry(trip, _)) => @carries(next, core, trip)
       else => false
@@ -84,7 +84,7 @@ spec fn Snapshot.enlists(self, next: Snapshot, core: Core, depth: Int) -> Bool {
         and if before.baton is :elsewhere {
           thread is :joining(:enlist(above)) and above == depth - 1
         } else {
-          thread is :waiting
+          thread is :waiting(stay) and stay.since == @turns.size
         }
     }
 }
@@ -105,14 +105,35 @@ spec fn Snapshot.withdraws(self, next: Snapshot, core: Core) -> Bool {
   }
 }
 
+// The survey only goes past a queue that has no rival. When it ends, it bars the largest spent
+// group that it hasn't gone past.
 spec fn Snapshot.surveys(self, next: Snapshot, core: Core) -> Bool {
   identical(next.tree, @tree)
-    and core < next.threads.size
+    and next.threads.get(core) is some(:releasing(_))
     and next.threads[core].place(core) == next.place
-    and next.threads[core] is :releasing(errand)
-    and if errand is :carry(trip, _) {
-      trip.depth == @leaf() and trip.core == core and trip.arrival == :from_below(false)
+    and match next.place {
+      :surveying(_, depth) => depth <= @cleared() and depth < @leaf()
+      :moving(_, trip) => trip.depth == @leaf()
+        and trip.core == core
+        and trip.arrival == :from_below(false)
+        and every level in @cleared()..@leaf() {
+          if next.is_spent(level) { trip.barred is some(barred) and barred <= level }
+        }
+      else => false
     }
+}
+
+// How many queues the survey will have found no rival in, after its next step.
+spec fn Snapshot.cleared(self) -> Int {
+  :surveying(core, depth) = @place else return 0
+  is_alone = @has_queue(depth, core)
+    and not @queue(depth, core).waiters.has_other_than(@lock.first_core(depth, core))
+  depth + Int(is_alone)
+}
+
+// Whether the last holder's group of this level is out of turns.
+spec fn Snapshot.is_spent(self, level: Int) -> Bool {
+  0 <= level < @leaf() and @lock.streak(@turns, level) >= @lock.limits[level]
 }
 
 spec fn Snapshot.carries(self, next: Snapshot, core: Core, trip: Trip) -> Bool {
@@ -123,9 +144,10 @@ spec fn Snapshot.carries(self, next: Snapshot, core: Core, trip: Trip) -> Bool {
   is_choice(before.waiters, after.waiters, visit, next.place.chosen())
     and is_fair(before.waiters, after.waiters, visit, next.place.chosen())
     and thread.wants_lock() == @threads[core].wants_lock()
+    and (if thread is :waiting(stay) { stay.since == @turns.size })
     and match next.place {
-      :resting => thread is :idle | :waiting and trip.depth == 0 and after.baton is :resting(_)
-      :offered(successor) => thread is :idle | :waiting
+      :resting => thread is :idle | :waiting(_) and trip.depth == 0 and after.baton is :resting(_)
+      :offered(successor) => thread is :idle | :waiting(_)
         and trip.depth == @leaf()
         and after.baton is :offered(to, _)
         and to == successor
@@ -173,5 +195,38 @@ spec fn Whereabouts.left(self) -> Baton? {
 
 // Whether the baton, if there's one here, agrees with the turns so far.
 spec fn Snapshot.is_current(self, found: Baton?) -> Bool {
-  if found is some(baton) { baton.last_holder == @last_holder() }
+  if found is some(baton) { @lock.has_counted(baton, @turns) }
+}
+
+spec fn Lock.has_counted(self, baton: Baton, turns: [Core]) -> Bool {
+  opaque
+
+  baton.last_holder == (turns.last() else 0)
+    and baton.turns_left.size == @limits.size
+    and every level, limit in @limits {
+      baton.turns_left[level] == max(limit - @streak(turns, level), 0)
+    }
+}
+
+// Whether `after` is `before`, with one more turn of the core's taken off.
+spec fn Lock.counts_turn(self, before: Baton, after: Baton, core: Core) -> Bool {
+  after.last_holder == core
+    and after.turns_left.size == before.turns_left.size
+    and after.turns_left.size >= @limits.size
+    and every level, limit in @limits {
+      allowance = if level < @shared(core, before.last_holder) {
+        before.turns_left[level]
+      } else {
+        limit
+      }
+
+      after.turns_left[level] == max(allowance - 1, 0)
+    }
+}
+
+proof fn count_follows_turns(lock: Lock, before: Baton, after: Baton, turns: [Core], core: Core) {
+  require lock.has_counted(before, turns), lock.counts_turn(before, after, core)
+  claim lock.has_counted(after, turns + [core])
+
+  prove (turns + [core])[..turns.size] == turns
 }
