@@ -66,14 +66,28 @@ pub fn interleave(lock: Lock, sidelining: Sidelining?, schedule: [Core]) -> Snap
     holder_is_within_limit(result, holder, waiter, level)
   }
 
+  // A waiting group is passed over at most once by each of its siblings: one that has gone ahead of
+  // it gets no more turns, except to continue the same run.
+  claim every holder: Core {
+    every waiter: Core {
+      if result.is_holding(holder) and result.has_gone_ahead(holder, waiter) {
+        lock.shared(holder, result.last_holder()) > lock.shared(holder, waiter)
+      }
+    }
+  } by {
+    holder_continues_its_run(result, holder, waiter)
+  }
+
   var snapshot = Snapshot.new(lock, sidelining)
   for core in schedule {
     invariant snapshot.lock == lock and snapshot.is_sound() and snapshot.keeps_limits()
+    invariant snapshot.takes_turns()
 
     spec before = snapshot
     _ = snapshot.advance(core)
     proof stays_sound(before, snapshot, core)
     proof step_keeps_limits(before, snapshot, core)
+    proof step_takes_turns(before, snapshot, core)
   }
 
   snapshot
@@ -94,6 +108,22 @@ spec fn Lock.streak(self, turns: [Core], level: Int) -> Int {
   earlier = turns[..turns.size - 1]
   is_same_group = level < @shared(turns[turns.size - 1], turns[turns.size - 2])
   if is_same_group { @streak(earlier, level) + 1 } else { 1 }
+}
+
+// Of the two sibling groups that have the rival and the waiter, whether the rival's has had a turn
+// during this wait, and the waiter's has had none since.
+spec fn Snapshot.has_gone_ahead(self, rival: Core, waiter: Core) -> Bool {
+  @threads.get(waiter) is some(:waiting(stay))
+    and stay.since < @turns.size
+    and @lock.shared(waiter, rival) < @leaf()
+    and @lock.went_later(@turns[stay.since..], rival, waiter)
+}
+
+spec fn Lock.went_later(self, turns: [Core], rival: Core, waiter: Core) -> Bool {
+  latest = turns.last() else return false
+  level = @shared(waiter, rival)
+  if @shared(latest, waiter) > level { return false }
+  @shared(latest, rival) > level or @went_later(turns[..turns.size - 1], rival, waiter)
 }
 
 spec fn Snapshot.is_offered(self, core: Core) -> Bool {
@@ -119,6 +149,7 @@ spec fn Activity.baton(self) -> Baton? {
 
 fn Snapshot.new(lock: Lock, sidelining: Sidelining?) -> Snapshot {
   claim result.lock == lock and result.is_sound() and result.keeps_limits()
+  claim result.takes_turns()
 
   Snapshot {
     lock,

@@ -6,7 +6,7 @@
 //
 // Each queue has a latch of its own, and no thread ever holds two. So a call is a series of steps,
 // between which any other thread may act. Nothing here blocks: the caller decides how to sleep.
-part queues, interleaving, proofs/tree, proofs/steps, proofs/baton, proofs/limits
+part queues, interleaving, proofs/tree, proofs/steps, proofs/baton, proofs/limits, proofs/siblings
 
 import ./hierarchy { Core, Hierarchy }
 import ./wait_list { Count, Sidelining, WaitList, is_addition, is_removal }
