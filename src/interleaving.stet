@@ -3,23 +3,26 @@
 // A claim can't follow real threads. But each step of theirs is one call of one latched queue, so
 // whatever they do is some series of steps, and `interleave` runs the lock's own code on any such
 // series. The command never calls it.
+//
+// `lock.shared(a, b)` is the number of levels at which two cores are in the same unit.
 part of lock
 
 type Activity = idle | joining(Errand) | waiting(Stay) | holding(Baton) | releasing(Errand)
 
-// One wait, which began when `since` turns had ended.
-data Stay { since: Size }
+// One wait, which began when `since` turns had ended, with `listed` threads in its own queue.
+data Stay { since: Size, listed: Int }
 
 // `threads` has an item for each core, and `turns` has the core of each turn that has ended.
 pub type Snapshot {
   lock: Lock,
+  sidelining: Sidelining?,
   tree: Tree,
   threads: List<Activity>,
   turns: List<Core> = [],
   place: ProofOnly<Place>,
 }
   claim @threads.size == @lock.hierarchy.core_count and @tree.queues.size == @lock.queue_count()
-  claim every at, queue in @tree.queues { @lock.suits(at, queue) }
+  claim every at, queue in @tree.queues { @lock.suits(at, queue, @sidelining) }
 
 // Starts with a free lock, and has each thread that's listed take its next step. A thread asks
 // again and again, and a waiter that's picked before the baton has come times out.
@@ -36,10 +39,13 @@ pub fn interleave(lock: Lock, sidelining: Sidelining?, schedule: [Core]) -> Snap
     sound_at(result, 0, b)
   }
 
-  // It's never left for a thread that has given up. So one that times out during a handoff either
-  // takes the lock or is passed over.
+  // A thread is in line or has an offer just as long as it wants the lock. So one that times out
+  // during a handoff either takes the lock or is passed over.
   claim every core: Core {
-    if result.is_offered(core) { result.threads[core].wants_lock() }
+    if lock.has_core(core) {
+      result.threads[core].wants_lock()
+        == (result.is_offered(core) or result.is_listed(result.leaf(), core))
+    }
   } by {
     sound_at(result, result.leaf(), core)
   }
@@ -78,16 +84,27 @@ pub fn interleave(lock: Lock, sidelining: Sidelining?, schedule: [Core]) -> Snap
     holder_continues_its_run(result, holder, waiter)
   }
 
+  // A passive thread is rotated back in, and an active one isn't starved by that: the turns that
+  // its neighbors take while it waits are limited by the line that it found.
+  claim every waiter: Core {
+    if result.threads.get(waiter) is some(:waiting(stay)) {
+      result.neighbor_turns(waiter, stay) <= stay.allowance(sidelining)
+    }
+  } by {
+    prove result.is_on_schedule(waiter)
+  }
+
   var snapshot = Snapshot.new(lock, sidelining)
   for core in schedule {
     invariant snapshot.lock == lock and snapshot.is_sound() and snapshot.keeps_limits()
-    invariant snapshot.takes_turns()
+    invariant snapshot.sidelining == sidelining and snapshot.takes_turns() and snapshot.rotates()
 
     spec before = snapshot
     _ = snapshot.advance(core)
     proof stays_sound(before, snapshot, core)
     proof step_keeps_limits(before, snapshot, core)
     proof step_takes_turns(before, snapshot, core)
+    proof step_rotates(before, snapshot, core)
   }
 
   snapshot
@@ -126,6 +143,15 @@ spec fn Lock.went_later(self, turns: [Core], rival: Core, waiter: Core) -> Bool 
   @shared(latest, rival) > level or @went_later(turns[..turns.size - 1], rival, waiter)
 }
 
+// How many turns the others in the waiter's innermost group have ended during this wait.
+spec fn Snapshot.neighbor_turns(self, waiter: Core, stay: Stay) -> Int {
+  @turns[min(stay.since, @turns.size)..].count(core => @lock.shared(core, waiter) == @leaf())
+}
+
+spec fn Stay.allowance(self, sidelining: Sidelining?) -> Int {
+  if sidelining is some(rule) { @listed * (rule.rotate + 1) } else { @listed }
+}
+
 spec fn Snapshot.is_offered(self, core: Core) -> Bool {
   core < @threads.size and @queue(@leaf(), core).baton is :offered(to, _) and to == core
 }
@@ -149,10 +175,11 @@ spec fn Activity.baton(self) -> Baton? {
 
 fn Snapshot.new(lock: Lock, sidelining: Sidelining?) -> Snapshot {
   claim result.lock == lock and result.is_sound() and result.keeps_limits()
-  claim result.takes_turns()
+  claim result.sidelining == sidelining and result.takes_turns() and result.rotates()
 
   Snapshot {
     lock,
+    sidelining,
     tree: Tree { queues: lock.new_queues(sidelining) },
     threads: List.filled_by(lock.hierarchy.core_count, _ => Activity.idle),
     place: proof_only(:resting),
@@ -161,15 +188,16 @@ fn Snapshot.new(lock: Lock, sidelining: Sidelining?) -> Snapshot {
 
 // Has the core's thread take one step, and returns the thread that it's then told to wake.
 fn Snapshot.advance(edit self, core: Core) -> Core? {
+  require core < @threads.size
   proved require @is_sound()
-  claim (old self).leads_to(self, core)
+  claim (old self).leads_to(self, core) by { unfold (old self).leads_to(self, core) }
 
   // A thread that makes an offer is told whom to wake.
   claim every other: Core {
     if @is_offered(other) and not (old self).is_offered(other) { result == other }
   }
 
-  proof if core < @threads.size { sound_at_site(self, core) }
+  proof sound_at_site(self, core)
   if @threads[core] is :holding(_) { @turns.push(core) }
   activity = replace(edit @threads[core], :idle)
   spec was_carrying = activity is :joining(:carry(_, _)) | :releasing(:carry(_, _))
@@ -188,8 +216,13 @@ fn Snapshot.advance(edit self, core: Core) -> Core? {
 
   successor = if next is :joining(:done(told)) | :releasing(:done(told)) { told } else { none }
   @place = proof_only(next.place(core) else if was_carrying { left_for(successor) } else { @place })
+  stay = Stay {
+    since: @turns.size,
+    listed: @tree.queues[@lock.queue(@lock.leaf_depth(), core)].waiters.size(),
+  }
+
   @threads[core] = match take next {
-    :joining(:done(_)) => :waiting(Stay { since: @turns.size })
+    :joining(:done(_)) => :waiting(stay)
     :releasing(:done(_)) => :idle
     other => other
   }
@@ -199,6 +232,7 @@ fn Snapshot.advance(edit self, core: Core) -> Core? {
     count_follows_turns(@lock, held, counted, old @turns, core)
   }
 
+  prove @is_current(@threads[core].baton())
   prove if was is :idle { (old self).enlists(self, core, @leaf()) }
   prove if was is :joining(:enlist(depth)) { (old self).enlists(self, core, depth) }
   prove if was is :waiting(_) { (old self).withdraws(self, core) }
@@ -207,7 +241,8 @@ fn Snapshot.advance(edit self, core: Core) -> Core? {
     before = (old self).queue(trip.depth, trip.core).waiters
     after = @queue(trip.depth, trip.core).waiters
     visit = @lock.visit(trip, @last_holder())
-    prove is_choice(before, after, visit, @place.chosen())
+    prove was.baton() is some(carried) and carried.last_holder == @last_holder()
+    prove is_choice(before, after, visit, @place.chosen()) by { cases was, @place }
     prove is_fair(before, after, visit, @place.chosen())
     prove (old self).changes_only(self, trip.depth, trip.core)
     prove (old self).carries(self, core, trip)

@@ -6,7 +6,15 @@
 //
 // Each queue has a latch of its own, and no thread ever holds two. So a call is a series of steps,
 // between which any other thread may act. Nothing here blocks: the caller decides how to sleep.
-part queues, interleaving, proofs/tree, proofs/steps, proofs/baton, proofs/limits, proofs/siblings
+// interleaving.stet claims the lock's rules for every order of those steps.
+part queues
+part interleaving
+part proofs/tree
+part proofs/steps
+part proofs/baton
+part proofs/limits
+part proofs/siblings
+part proofs/rotation
 
 import ./hierarchy { Core, Hierarchy }
 import ./wait_list { Count, Sidelining, WaitList, is_addition, is_removal }
@@ -48,7 +56,7 @@ pub fn Lock.new(hierarchy: Hierarchy, limits: [Count]) -> Lock {
 pub fn Lock.new_queues(self, sidelining: Sidelining?) -> List<Queue> {
   claim result.size == @queue_count()
   claim every at, queue in result {
-    @suits(at, queue)
+    @suits(at, queue, sidelining)
       and queue.waiters.is_empty()
       and if at == 0 {
         queue.baton is :resting(baton) and @has_counted(baton, [])

@@ -37,6 +37,8 @@ pub fn WaitList.is_empty(self) -> Bool {
   @active.is_empty() and @passive.is_empty()
 }
 
+pub fn WaitList.size(self) -> Int { @active.size + @passive.size }
+
 pub fn WaitList.has(self, member: Core) -> Bool { @active.has(member) or @passive.has(member) }
 
 pub fn WaitList.has_other_than(self, member: Core) -> Bool {
@@ -46,7 +48,7 @@ pub fn WaitList.has_other_than(self, member: Core) -> Bool {
     }
   }
 
-  @active.size + @passive.size > Int(@has(member))
+  @size() > Int(@has(member))
 }
 
 // The most members that can be served before this one, whoever comes or goes meanwhile.
@@ -65,8 +67,7 @@ pub spec fn WaitList.most_ahead_of(self, member: Core) -> Int {
 
 // Everyone who waits now is among the next this many to be served.
 pub spec fn WaitList.longest_wait(self) -> Int {
-  size = @active.size + @passive.size
-  if @sidelining is some(rule) { size * (rule.rotate + 1) } else { size }
+  if @sidelining is some(rule) { @size() * (rule.rotate + 1) } else { @size() }
 }
 
 // Whether the member will be served before the rival, who needn't be waiting yet.

@@ -49,6 +49,9 @@ spec fn Snapshot.has_carrier(self) -> Bool {
     and (if @place is :held(core) | :surveying(core, _) | :moving(core, _) {
       core < @threads.size and @threads[core].place(core) == @place
     })
+    and (if @arrives(:from_below(false)) and @baton_depth() == @leaf() {
+      @threads[@last_holder()] is :releasing(_)
+    })
     and if @arrives(:from_below(true)) {
       @baton_depth() < min(@leaf(), @lock.shared(@baton_core(), @last_holder()))
     }

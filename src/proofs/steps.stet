@@ -47,6 +47,10 @@ spec fn Snapshot.leads_to(self, next: Snapshot, core: Core) -> Bool {
     })
     and next.turns == (if @is_holding(core) { @turns + [core] } else { @turns })
     and next.is_current(next.threads[core].baton())
+    and next.sidelining == @sidelining
+    and (if next.threads[core] is :waiting(stay) {
+      stay.since == @turns.size and stay.listed == next.queue(@leaf(), core).waiters.size()
+    })
     and match @threads[core] {
       :idle => @enlists(next, core, @leaf())
       :joining(:enlist(depth)) => @enlists(next, core, depth)
@@ -84,7 +88,7 @@ spec fn Snapshot.enlists(self, next: Snapshot, core: Core, depth: Int) -> Bool {
         and if before.baton is :elsewhere {
           thread is :joining(:enlist(above)) and above == depth - 1
         } else {
-          thread is :waiting(stay) and stay.since == @turns.size
+          thread is :waiting(_)
         }
     }
 }
@@ -144,7 +148,6 @@ spec fn Snapshot.carries(self, next: Snapshot, core: Core, trip: Trip) -> Bool {
   is_choice(before.waiters, after.waiters, visit, next.place.chosen())
     and is_fair(before.waiters, after.waiters, visit, next.place.chosen())
     and thread.wants_lock() == @threads[core].wants_lock()
-    and (if thread is :waiting(stay) { stay.since == @turns.size })
     and match next.place {
       :resting => thread is :idle | :waiting(_) and trip.depth == 0 and after.baton is :resting(_)
       :offered(successor) => thread is :idle | :waiting(_)

@@ -129,7 +129,7 @@ proof fn queue_exists(lock: Lock, depth: Int, core: Core) {
   }
 }
 
-spec fn Lock.suits(self, at: Int, queue: Queue) -> Bool {
+spec fn Lock.suits(self, at: Int, queue: Queue, sidelining: Sidelining?) -> Bool {
   queue.is_leaf == (at >= @first_queues[@limits.size])
-    and (queue.is_leaf or queue.waiters.sidelining is none)
+    and queue.waiters.sidelining == if queue.is_leaf { sidelining } else { none }
 }
