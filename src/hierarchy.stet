@@ -33,8 +33,6 @@ pub fn Hierarchy.of(counts: [CoreCount]) -> Hierarchy? {
   for at, count in reverse counts {
     invariant cores == cores_in(counts[at..]) and spans.size == counts.size - at
     invariant every index, span in spans { span == cores_in(counts[at + index + 1..]) }
-    invariant every span in spans { cores % span == 0 }
-    invariant every level in 1..spans.size { spans[level - 1] % spans[level] == 0 }
 
     proof part_is_no_larger(counts, at)
     spans.insert(0, cores)

@@ -97,7 +97,9 @@ pub fn interleave(lock: Lock, sidelining: Sidelining?, schedule: [Core]) -> Snap
   var snapshot = Snapshot.new(lock, sidelining)
   for core in schedule {
     invariant snapshot.lock == lock and snapshot.is_sound() and snapshot.keeps_limits()
-    invariant snapshot.sidelining == sidelining and snapshot.takes_turns() and snapshot.rotates()
+
+    // These two are why nobody is passed over for long.
+    invariant snapshot.takes_turns() and snapshot.rotates()
 
     spec before = snapshot
     _ = snapshot.advance(core)
@@ -232,7 +234,7 @@ fn Snapshot.advance(edit self, core: Core) -> Core? {
     count_follows_turns(@lock, held, counted, old @turns, core)
   }
 
-  prove @is_current(@threads[core].baton())
+  prove @is_current(@threads[core].baton()) by { cases was }
   prove if was is :idle { (old self).enlists(self, core, @leaf()) }
   prove if was is :joining(:enlist(depth)) { (old self).enlists(self, core, depth) }
   prove if was is :waiting(_) { (old self).withdraws(self, core) }

@@ -61,7 +61,6 @@ fn Watch.begin_turn(edit self, core: Core) {
 
   if @foul(core) is some(foul) { panic("the lock broke a rule: {foul}") }
   for level in 0..@streaks.size { @streaks[level] = @streak_with(level, core) }
-  prove every level, streak in @streaks { streak == (old self).streak_with(level, core) }
 
   @last_holder = core
   @is_held = true

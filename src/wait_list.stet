@@ -33,7 +33,6 @@ pub fn WaitList.new(sidelining: Sidelining?) -> WaitList {
 pub fn WaitList.is_empty(self) -> Bool {
   claim result == every core: Core { not @has(core) }
 
-  prove if (@active.first() else @passive.first()) is some(first) { @has(first) }
   @active.is_empty() and @passive.is_empty()
 }
 

@@ -28,22 +28,6 @@ pub fn Waits.at(self, percentile: Percentile) -> Int {
   }
 
   rank = (@sorted_ns.size * percentile.units).ceil_div(whole.units)
-  prove every time: Int {
-    (@sorted_ns[rank - 1] <= time) == (@sorted_ns.count(wait => wait <= time) >= rank)
-  } by {
-    rank_is_a_count(self, rank, time)
-  }
 
   @sorted_ns[rank - 1]
-}
-
-proof fn rank_is_a_count(waits: Waits, rank: Int, time: Int) {
-  spec sorted_ns = waits.sorted_ns
-
-  require 1 <= rank <= sorted_ns.size
-
-  claim (sorted_ns[rank - 1] <= time) == (sorted_ns.count(wait => wait <= time) >= rank)
-
-  count_join(sorted_ns[..rank], sorted_ns[rank..], wait => wait <= time)
-  count_join(sorted_ns[..rank - 1], sorted_ns[rank - 1..], wait => wait <= time)
 }

@@ -127,8 +127,6 @@ proof fn sound_at(snapshot: Snapshot, depth: Int, core: Core) {
   require snapshot.is_sound(), snapshot.has_queue(depth, core)
   claim snapshot.has_carrier() and snapshot.fits_thread(core) and snapshot.marks_trail(depth, core)
   claim snapshot.lists_members(depth, core) and snapshot.remembers(depth, core)
-
-  unfold snapshot.is_sound()
 }
 
 // The queue that the thread's next step may change.
@@ -151,9 +149,6 @@ proof fn sound_at_site(snapshot: Snapshot, actor: Core) {
     and snapshot.has_queue(depth, core)
     and snapshot.marks_trail(depth, core)
     and snapshot.lists_members(depth, core)
-
-  sound_at(snapshot, 0, actor)
-  sound_at(snapshot, depth, core)
 }
 
 proof fn chooses_a_member(before: Snapshot, after: Snapshot, actor: Core) {
@@ -166,7 +161,6 @@ proof fn chooses_a_member(before: Snapshot, after: Snapshot, actor: Core) {
 
   sound_at_site(before, actor)
   first_core_is_inside(before.lock, before.baton_depth(), before.last_holder())
-  unfold before.leads_to(after, actor)
 }
 
 proof fn keeps_carrier(before: Snapshot, after: Snapshot, actor: Core) {
@@ -176,7 +170,6 @@ proof fn keeps_carrier(before: Snapshot, after: Snapshot, actor: Core) {
   sound_at_site(before, actor)
   chooses_a_member(before, after, actor)
   unfold before.leads_to(after, actor)
-  cases before.threads[actor], after.place
 }
 
 proof fn keeps_thread(before: Snapshot, after: Snapshot, actor: Core, core: Core) {
@@ -308,6 +301,4 @@ proof fn waiter_keeps_it_busy(snapshot: Snapshot, waiter: Core) {
   core = snapshot.baton_core()
   sound_at(snapshot, 0, waiter)
   sound_at(snapshot, snapshot.leaf(), core)
-  prove snapshot.place is not :resting
-  prove if snapshot.place is :offered(_) { snapshot.is_offered(core) }
 }

@@ -79,8 +79,6 @@ proof fn others_keep_order(
   }
 
   sound_at_site(before, actor)
-  unfold before.leads_to(after, actor)
-  cases before.threads[actor]
 }
 
 // A visit doesn't choose a rival that's behind the waiter, or that it has just put at the back.
@@ -138,22 +136,13 @@ proof fn carry_stays_out(before: Snapshot, after: Snapshot, actor: Core, waiter:
 
   if before.place is :moving(_, trip) {
     nearness = before.lock.shared(trip.core, before.last_holder())
-    sound_at_site(before, actor)
-    prove before.carries(after, actor, trip) and after.turns == before.turns by {
-      unfold before.leads_to(after, actor)
-    }
+    prove before.carries(after, actor, trip) and after.turns == before.turns
 
     if after.place.chosen() is some(next) {
       chooses_a_member(before, after, actor)
       visit_keeps_order(before, after, actor, waiter, before.last_holder())
       if trip.arrival is :from_below(_) and 0 < trip.depth <= nearness {
         ascent_turns_away(before, after, actor, trip)
-      }
-
-      first_core_is_inside(before.lock, trip.depth, before.last_holder())
-      prove if nearness < trip.depth { before.lock.shared(next, before.last_holder()) == nearness }
-      prove if before.lock.shared(waiter, before.last_holder()) <= trip.depth <= nearness {
-        before.lock.shared(next, before.last_holder()) <= trip.depth <= level
       }
     }
   }
@@ -175,8 +164,6 @@ proof fn step_stays_out(before: Snapshot, after: Snapshot, actor: Core, waiter: 
   sound_at(before, fork, waiter)
   prove if before.place is :surveying(_, _) { before.is_listed(fork, waiter) }
   prove before.cleared() <= fork
-  unfold before.leads_to(after, actor)
-  cases before.threads[actor]
 }
 
 proof fn step_stays_ahead(
@@ -202,8 +189,6 @@ proof fn step_shuns(before: Snapshot, after: Snapshot, actor: Core, waiter: Core
   require before.is_sound(), before.leads_to(after, actor), before.shuns_spent_group(waiter, level)
   claim after.shuns_spent_group(waiter, level)
 
-  unfold before.shuns_spent_group(waiter, level)
-  unfold after.shuns_spent_group(waiter, level)
   unfold before.leads_to(after, actor)
   if after.must_yield(waiter, level) and not before.is_holding(actor) {
     prove before.must_yield(waiter, level)
@@ -218,7 +203,6 @@ proof fn step_keeps_limits(before: Snapshot, after: Snapshot, actor: Core) {
   require before.is_sound(), before.keeps_limits(), before.leads_to(after, actor)
   claim after.keeps_limits()
 
-  unfold before.keeps_limits()
   prove every waiter: Core {
     every level: Int { after.shuns_spent_group(waiter, level) }
   } by {

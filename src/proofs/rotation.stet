@@ -47,7 +47,6 @@ proof fn starts_on_schedule(snapshot: Snapshot, waiter: Core, stay: Stay) {
   claim snapshot.turns_to_go(waiter) <= stay.allowance(snapshot.sidelining)
 
   sound_at(snapshot, snapshot.leaf(), waiter)
-  prove snapshot.queue(snapshot.leaf(), waiter).waiters.sidelining == snapshot.sidelining
 }
 
 proof fn stays_on_schedule(before: Snapshot, after: Snapshot, actor: Core, waiter: Core) {
@@ -55,8 +54,6 @@ proof fn stays_on_schedule(before: Snapshot, after: Snapshot, actor: Core, waite
   claim after.is_on_schedule(waiter)
 
   unfold before.leads_to(after, actor)
-  unfold before.is_on_schedule(waiter)
-  unfold after.is_on_schedule(waiter)
   if waiter == actor and after.threads[actor] is :waiting(stay) {
     stays_sound(before, after, actor)
     starts_on_schedule(after, waiter, stay)
@@ -74,7 +71,6 @@ proof fn step_rotates(before: Snapshot, after: Snapshot, actor: Core) {
   require before.is_sound(), before.rotates(), before.leads_to(after, actor)
   claim after.rotates()
 
-  unfold before.rotates()
   prove every waiter: Core { after.is_on_schedule(waiter) } by {
     stays_on_schedule(before, after, actor, waiter)
   }

@@ -36,7 +36,7 @@ proof fn finds_a_waiter(before: Snapshot, after: Snapshot, actor: Core, depth: I
   if before.visits(actor, depth, waiter) and before.place is :moving(_, trip) {
     sound_at(before, depth, waiter)
     prove before.is_listed(depth, waiter)
-    prove before.carries(after, actor, trip) by { unfold before.leads_to(after, actor) }
+    prove before.carries(after, actor, trip)
     prove before.lock.index(depth, waiter) == before.lock.index(trip.depth, trip.core)
   }
 }
@@ -77,8 +77,6 @@ proof fn turn_holds_back(
   claim after.holds_back(rival, waiter)
 
   fork = before.lock.shared(waiter, rival)
-  sound_at_site(before, actor)
-  unfold before.leads_to(after, actor)
   prove before.place == :held(actor) and after.turns[..before.turns.size] == before.turns
   prove after.baton_core() == actor
     and after.baton_depth() == after.leaf()
@@ -91,7 +89,6 @@ proof fn step_takes_turns(before: Snapshot, after: Snapshot, actor: Core) {
   require before.is_sound(), before.takes_turns(), before.leads_to(after, actor)
   claim after.takes_turns()
 
-  unfold before.takes_turns()
   prove every waiter: Core {
     every rival: Core {
       if after.has_gone_ahead(rival, waiter) { after.holds_back(rival, waiter) }
@@ -100,7 +97,6 @@ proof fn step_takes_turns(before: Snapshot, after: Snapshot, actor: Core) {
     if before.is_holding(actor) {
       turn_holds_back(before, after, actor, rival, waiter)
     } else {
-      prove before.has_gone_ahead(rival, waiter) by { unfold before.leads_to(after, actor) }
       step_holds_back(before, after, actor, rival, waiter)
     }
   }

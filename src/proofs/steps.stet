@@ -230,6 +230,4 @@ spec fn Lock.counts_turn(self, before: Baton, after: Baton, core: Core) -> Bool 
 proof fn count_follows_turns(lock: Lock, before: Baton, after: Baton, turns: [Core], core: Core) {
   require lock.has_counted(before, turns), lock.counts_turn(before, after, core)
   claim lock.has_counted(after, turns + [core])
-
-  prove (turns + [core])[..turns.size] == turns
 }

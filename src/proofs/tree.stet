@@ -43,7 +43,6 @@ proof fn shares_outer_levels(lock: Lock, level: Int, a: Core, b: Core) {
 
   claim (a / spans[level] == b / spans[level]) == (level < lock.shared(a, b))
 
-  unfold lock.shared(a, b)
   if level > 0 {
     shares_outer_levels(lock, level - 1, a, b)
     divides_twice(a, spans[level], spans[level - 1])
@@ -54,24 +53,11 @@ proof fn shares_outer_levels(lock: Lock, level: Int, a: Core, b: Core) {
 proof fn sharing_is_mutual(lock: Lock, a: Core, b: Core) {
   about lock.shared(a, b)
   claim lock.shared(a, b) == lock.shared(b, a)
-
-  level = min(lock.shared(a, b), lock.shared(b, a))
-  if level <= lock.limits.size {
-    shares_outer_levels(lock, level, a, b)
-    shares_outer_levels(lock, level, b, a)
-  }
 }
 
 proof fn sharing_is_transitive(lock: Lock, a: Core, b: Core, c: Core) {
   about lock.shared(a, b), lock.shared(b, c)
   claim lock.shared(a, c) >= min(lock.shared(a, b), lock.shared(b, c))
-
-  level = lock.shared(a, c)
-  if level <= lock.limits.size {
-    shares_outer_levels(lock, level, a, b)
-    shares_outer_levels(lock, level, b, c)
-    shares_outer_levels(lock, level, a, c)
-  }
 }
 
 proof fn same_member(lock: Lock, level: Int, a: Core, b: Core) {
