@@ -128,6 +128,15 @@ def check_random_runs():
         check_run(description, limits, *rng.choice([(), (1, 3)]))
 
 
+def is_anyone_overtaken(group_size):
+    """Whether a thread in trace.csv had its turn after a neighbor that joined the queue later."""
+    joins = {}
+    with open("trace.csv") as file:
+        for row in csv.DictReader(file):
+            joins.setdefault(int(row["core"]) // group_size, []).append(int(row["queued_ns"]))
+    return any(times != sorted(times) for times in joins.values())
+
+
 def check_crowded_runs():
     shapes = [([32], []), ([6, 8], [4]), ([4, 3, 5], [6, 2])]
     for (counts, limits), patience_ns in itertools.product(shapes, [None, 4000]):
@@ -135,7 +144,9 @@ def check_crowded_runs():
             counts, turns=1500, hold_ns=100, think_ns=50, patience_ns=patience_ns, data=[]
         )
         check_run(description, limits)
+        assert not is_anyone_overtaken(counts[-1])
         check_run(description, limits, active=2, rotate=3)
+        assert is_anyone_overtaken(counts[-1]), "nobody was sidelined"
 
 
 def check_largest_machine():
