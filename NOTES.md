@@ -14,7 +14,9 @@
 1. Only one thread holds the lock, even when waiters time out during a handoff.
 2. A group never exceeds its limit of consecutive turns while another waits.
 3. Nobody is forgotten: the lock is never left idle while a thread waits, and a thread on the passive
-   list is rotated back in.
+   list is rotated back in. While a thread waits, its neighbors take at most `--rotate` + 1 turns for
+   each thread in the line that it found, and a sibling passes its group at most once between that
+   group's turns.
 4. Reported transfer costs match the recorded order exactly.
 5. A recommended setting met the target in its trial, and no setting that met it cost less.
 
@@ -38,5 +40,7 @@
   trials that cost the same, the one listed first is recommended.
 - `tune --trace` saves nothing if no setting met the target.
 - `stress` uses only the description's cores, and picks its own timeouts, of up to 200 microseconds.
+  Each thread holds its first turn for that long, so that a line forms. If nobody timed out, as with
+  a single thread, the report says so.
 - So that totals fit, a time in the description is at most one second, a trial has at most 100 million
   turns, and a region at most 2^32 lines.

@@ -58,25 +58,49 @@ runs can differ. A machine has at most 256 cores, and each thread takes two file
 real cores, a million turns of 256 threads took 36 s and 225 MB.
 
 ## What's proved, and what's tested
-**Proved**
-- The counts of moved lines and the total cost are exactly those of the recorded writes, and the
-  turns' costs add up to that total. Printing them and the trace is only tested.
+**Proved of the lock,** for any tree, any setting and any order of the threads' steps, with timeouts
+at any moment (src/interleaving.stet):
+- Only one thread holds the lock.
+- A waiter that times out during a handoff either takes the lock or is passed over.
+- While a thread waits, the lock is held, being passed on, or offered to a thread that still wants it.
+- No group exceeds its limit while a thread outside it waits, if that thread was already waiting when
+  the last turn ended.
+- While a thread waits, each of its groups is passed over at most once by each sibling, for one run
+  of turns, before that group has a turn.
+- While a thread waits, passive or not, the others in its innermost group finish at most
+  n × (`--rotate` + 1) turns, where n is the length of the line that it found, counting itself.
+  Without a passive list, they finish at most n.
+
+These proofs run the lock's own code one step at a time, and rely on each queue's latch to make a
+step atomic. They don't cover the loop that strings steps into a `join` or a `release`, or sleeping
+and waking. Nor do they say that a handoff ends, that no step panics, or that neighbors are
+preferred. All of that is only tested.
+
+**Proved of the reports**
+- The counts of moved lines, each turn's cost and the total are exactly those of the recorded writes.
+  Each write is recorded under its turn's core, and a turn has as many as the description says.
+- A record goes by the description's hierarchy and prices, and no turn changes those.
+- A trial met the target exactly when its wait at the target's percentile is within the target.
 - The recommended trial met the target, going by its own recorded waits. There's a recommendation
-  whenever a trial met the target, and no such trial cost less. Recording the waits is only tested.
-- One queue's wait list never loses or repeats a waiter, and serves someone whenever anyone waits. It
-  serves its eldest passive thread after at most `--rotate` others.
+  whenever a trial met the target, and no such trial cost less.
+
+Choosing a turn's lines, timing the waits, getting the record back from the threads, and printing the
+numbers and the trace are only tested.
 
 **Enforced by the compiler.** Holding the lock means having its one baton, which can't be copied.
 
 **Checked on every turn of every run,** by a referee that stops the program: only one thread holds
-the lock, and no group exceeds its limit while a thread outside it waits.
+the lock, and no group exceeds its limit while a thread outside it waits. It's proved that threads
+tell the referee of each wait and turn, and that it lets no turn begin that's a foul by its own
+notes. How it notes a wait or the end of a turn is only tested.
 
 **Tested**
-- Those two rules, and that the lock is never idle while a thread waits, under every interleaving of
-  the lock's steps for three or four threads that may time out at any moment. They aren't proved for
-  larger trees.
-- test/stress.sh races up to 256 real threads, and test/audit.py works out the reported costs, waits
-  and limits again from real runs' traces.
+- The lock's steps, in every order for three or four threads, and in random orders for up to 256, on
+  trees of up to 8 levels or 64 groups in a queue. The random runs also check both bounds on waiting,
+  and that turns keep coming.
+- test/stress.sh races up to 256 real threads, and fails unless each run had timeouts.
+- test/audit.py works out the reported costs and waits again from real runs' traces, and checks the
+  limits and both bounds on waiting there.
 
 To read the lock, start with src/lock.stet. Each of its queues has a short latch of its own, in place
 of atomic words, so its real speed says nothing about a production lock's.
