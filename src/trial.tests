@@ -1,7 +1,24 @@
-import ./description
+import json
+import ./description { Level, Region }
+import ./hierarchy { CoreCount }
 import ./wait_list { Sidelining }
 
 const small: [u8] = embed "../examples/small.json"
+
+// A move costs 100 ns between the outermost units, and less at each level inside them.
+fn describe(counts: [CoreCount], workload: Workload) -> Description {
+  levels = List.filled_by(counts.size, at => Level {
+    name: "unit",
+    count: counts[at],
+    transfer_ns: 100 / (at + 1),
+  })
+
+  description.parse("\{\"machine\": {json.encode(levels)}, \"workload\": {json.encode(workload)}}")
+}
+
+fn holders(journal: Journal) -> List<Core> { journal.turns.map(turn => turn.request.core) }
+
+const one_line = Region { lines: 1, touched: 1 }
 
 // Works out the cost again from the order alone, with the small machine's shape written out.
 fn plain_cost(journal: Journal) -> Int {
@@ -65,4 +82,10 @@ test "a lone thread never waits, and moves nothing" {
 
   expect journal.turns.size == 40 and journal.turns.all(turn => turn.wait_ns() == 0)
   expect journal.caches.cost_ns == 0
+}
+
+test "two threads that never pause alternate, even if only transfers take time" {
+  workload = Workload { turns: 10, hold_ns: 0, think_ns: 0, data: [one_line] }
+  journal = simulate(only: [], () => run(describe([2], workload), Policy {})).journal
+  expect journal.caches.moves == [9]
 }
