@@ -89,3 +89,24 @@ test "two threads that never pause alternate, even if only transfers take time" 
   journal = simulate(only: [], () => run(describe([2], workload), Policy {})).journal
   expect journal.caches.moves == [9]
 }
+
+type Few = Int where 1 <= it <= 3
+
+// No data, lines that are nearly always new and so free, and a line that moves at each handoff.
+const kinds_of_data: List<List<Region>> = [[], [Region { lines: 1 << 32, touched: 2 }], [one_line]]
+
+test "threads that never pause are always in line, however short the turns are" (
+  sockets: Few,
+  width: Few,
+  limit: Few,
+  is_held: Bool,
+) {
+  workload = Workload { turns: 40, hold_ns: Int(is_held), think_ns: 0, data: each(kinds_of_data) }
+  machine = describe([sockets, width], workload)
+  order = holders(simulate(only: [], () => run(machine, Policy { limits: [limit] })).journal)
+  expect Set.of(order).size == sockets * width
+
+  // So a socket can only go past its limit at the end, when the others have no requests left.
+  runs = order.chunks_by(core => core / width).map(turns => turns.size)
+  expect runs[..runs.size - 1].all(length => length <= limit)
+}
