@@ -6,12 +6,20 @@
 import tasks
 import ./hierarchy { Core }
 
-pub locked port Pacer = Timeline { now, suspend, is_running, rouse, retire }
+pub locked port Pacer = Timeline { now, rest, suspend, is_running, rouse, retire }
 
 const bells = tasks.Notify.new()
 
-// A thread that's roused while it's still running doesn't go to sleep the next time that it tries.
-type Thread = running | roused | asleep(alarm: Int?) | absent
+// Rousing a thread ends its wait, or its next one if it's still running. It doesn't end a sleep.
+type Thread = running | roused | waiting(deadline: Int?) | asleep(until: Int) | absent
+
+fn Thread.alarm(self) -> Int? {
+  match self {
+    :waiting(deadline) => deadline
+    :asleep(until) => until
+    :running | :roused | :absent => none
+  }
+}
 
 // `threads` has an item for each core.
 pub type Timeline { time: Int = 0, threads: List<Thread>, running_count: Size }
@@ -24,16 +32,24 @@ pub fn Timeline.new(cores: [Core]) -> Timeline {
   Timeline { threads, running_count: cores.size }
 }
 
-pub fn sleep(core: Core, nanos: Int) { wait_until(core, Pacer.now() + nanos, () => false) }
+// Even a sleep of no time lasts until the other threads that are due have had their chance to run.
+pub fn sleep(core: Core, nanos: Int) {
+  Pacer.rest(core, nanos)
+  block(core)
+}
 
 // Returns at the deadline, or once `is_ready`. Whoever makes that true has to call `Pacer.rouse`.
 pub fn wait_until(core: Core, deadline: Int?, is_ready: fn() -> Bool) {
   while not is_ready() {
     if deadline is some(time) and Pacer.now() >= time { return }
     Pacer.suspend(core, deadline)
-    if not bells.derive(core).wait_until(() => Pacer.is_running(core)) {
-      panic("nothing cancels a trial's threads")
-    }
+    block(core)
+  }
+}
+
+fn block(core: Core) {
+  if not bells.derive(core).wait_until(() => Pacer.is_running(core)) {
+    panic("nothing cancels a trial's threads")
   }
 }
 
@@ -41,15 +57,21 @@ fn Timeline.now(self) -> Int { @time }
 
 fn Timeline.is_running(self, core: Core) -> Bool { @threads[core] is :running | :roused }
 
-fn Timeline.suspend(edit self, core: Core, alarm: Int?) {
-  if @threads[core] is :roused { @threads[core] = :running } else { @stop(core, :asleep(alarm)) }
+fn Timeline.rest(edit self, core: Core, nanos: Int) { @stop(core, :asleep(@time + nanos)) }
+
+fn Timeline.suspend(edit self, core: Core, deadline: Int?) {
+  if @threads[core] is :roused {
+    @threads[core] = :running
+  } else {
+    @stop(core, :waiting(deadline))
+  }
 }
 
 fn Timeline.rouse(edit self, core: Core) {
   match @threads[core] {
-    :asleep(_) => @resume(core)
+    :waiting(_) => @resume(core)
     :running => @threads[core] = :roused
-    :roused | :absent => {}
+    :roused | :asleep(_) | :absent => {}
   }
 }
 
@@ -74,14 +96,14 @@ fn Timeline.stop(edit self, core: Core, state: Thread) {
 
   @time = earliest
   for due in 0..@threads.size {
-    if @threads[due] == :asleep(earliest) { @resume(due) }
+    if @threads[due].alarm() == earliest { @resume(due) }
   }
 }
 
 fn Timeline.earliest_alarm(self) -> Int? {
   var earliest: Int? = none
   for thread in @threads {
-    if thread is :asleep(some(alarm)) { earliest = min(alarm, earliest else alarm) }
+    if thread.alarm() is some(alarm) { earliest = min(alarm, earliest else alarm) }
   }
 
   earliest

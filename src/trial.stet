@@ -105,5 +105,6 @@ fn acquire(lock: Lock, workload: Workload, core: Core, edit rng: random.Rng) -> 
 }
 
 fn think(workload: Workload, core: Core, edit rng: random.Rng) {
-  pacer.sleep(core, rng.below(2 * workload.think_ns + 1))
+  pause_ns = rng.below(2 * workload.think_ns + 1)
+  if pause_ns > 0 { pacer.sleep(core, pause_ns) }
 }
