@@ -110,3 +110,9 @@ test "threads that never pause are always in line, however short the turns are" 
   runs = order.chunks_by(core => core / width).map(turns => turns.size)
   expect runs[..runs.size - 1].all(length => length <= limit)
 }
+
+test "a plain queue's cost doesn't depend on the order in which the host starts the threads" {
+  machine = describe([2, 2], Workload { turns: 12, hold_ns: 50, think_ns: 0, data: [one_line] })
+  cost_ns = run(machine, Policy {}).journal.caches.cost_ns
+  expect simulate(only: [], () => run(machine, Policy {})).journal.caches.cost_ns == cost_ns
+}
