@@ -116,3 +116,28 @@ test "a plain queue's cost doesn't depend on the order in which the host starts 
   cost_ns = run(machine, Policy {}).journal.caches.cost_ns
   expect simulate(only: [], () => run(machine, Policy {})).journal.caches.cost_ns == cost_ns
 }
+
+test "the description decides the whole record, unless a timeout ties with a handoff" (
+  sockets: Few,
+  width: Few,
+  limit: Few?,
+  active: Few?,
+  seed: Int,
+) {
+  // Each of these has many ties. In the last, threads time out together, but never as a turn ends.
+  workload = each(
+    Workload { turns: 20, hold_ns: 0, think_ns: 0, data: [], seed },
+    Workload { turns: 20, hold_ns: 50, think_ns: 0, data: [one_line], seed },
+    Workload { turns: 20, hold_ns: 1, think_ns: 2, data: [], seed },
+    Workload { turns: 20, hold_ns: 100, think_ns: 0, patience_ns: 151, data: [], seed },
+  )
+
+  machine = describe([sockets, width], workload)
+  policy = Policy {
+    limits: if limit is some(most) { [most] } else { [] },
+    sidelining: active.map(count => Sidelining { active: count, rotate: 2 }),
+  }
+
+  turns = run(machine, policy).journal.turns
+  expect simulate(only: [], () => run(machine, policy)).journal.turns == turns
+}
