@@ -32,6 +32,8 @@
 - A percentile is the nearest rank. A wait that equals the target meets it. Without `--percentile`,
   every wait has to.
 - A pause is drawn evenly from 0 to twice `think_ns`.
+- Threads that ask at the same nanosecond join in an order that's drawn from the seed, and before a
+  turn that's under way then ends, even one that takes no time.
 - Every touch is a write, so a line has one owner. Its first touch is free, caches never evict, and a
   turn's transfers happen one after another. The lock's own lines aren't modeled: add a region of one
   line to stand for them.

@@ -11,17 +11,17 @@ Build it with `stet release -o out/nearby`.
 ```
 $ out/nearby tune examples/two-sockets.json --wait-ns 25000 --percentile 99 --try-limits 1,16,64 --no-passive
 setting         socket moves  cluster moves  core moves    cost ns   saved  timeouts  p99 ns  target
-plain queue           34,704         19,213      16,066  5,125,792    0.0%         0  20,906     met
---limits 1,1          46,859         16,614       6,510  6,365,760  -24.2%         0  24,760     met
---limits 16,1         10,598         40,977      18,408  3,131,736   38.9%         0  13,453     met
---limits 16,16        10,598             37      58,981  1,981,012   61.4%         0  17,385     met
---limits 64,1          2,652         45,426      21,892  2,397,984   53.2%         0  28,563  missed
---limits 64,16         2,652          7,980      58,953  1,344,876   73.8%         0  21,454     met
---limits 64,64         2,652             32      66,561  1,118,252   78.2%         0  43,648  missed
+plain queue           34,704         19,361      15,918  5,129,936    0.0%         0  20,906     met
+--limits 1,1          46,859         16,614       6,510  6,365,760  -24.1%         0  24,760     met
+--limits 16,1         10,598         40,977      18,408  3,131,736   39.0%         0  13,453     met
+--limits 16,16        10,598             37      58,957  1,980,724   61.4%         0  17,386     met
+--limits 64,1          2,652         45,426      21,892  2,397,984   53.3%         0  28,563  missed
+--limits 64,16         2,652          7,980      58,951  1,344,852   73.8%         0  21,455     met
+--limits 64,64         2,652             32      66,548  1,118,096   78.2%         0  43,640  missed
 
 recommended  --limits 64,16
-cost         1,344,876 ns, which saves 73.8% of a plain queue's
-waiting      p99 21,454 ns, within 25,000
+cost         1,344,852 ns, which saves 73.8% of a plain queue's
+waiting      p99 21,455 ns, within 25,000
 ```
 `--limits 64,16` lets a socket take 64 turns in a row, and a cluster 16, while anyone outside it waits.
 
@@ -50,11 +50,14 @@ the time to move a line between two of them. The `workload` has:
 | `data` | regions of `lines`, of which each turn writes `touched` in a row, from a random start |
 | `patience_ns` | optional: an attempt times out after this, and the thread thinks and tries again |
 | `cores` | optional: the cores that run a thread, if not all |
-| `seed` | optional: picks the pauses and the lines |
+| `seed` | optional: picks the pauses, the lines, and the order of threads that ask at once |
 
 Times are the simulated machine's: its clock moves only when every thread is asleep, so the host's
-size and load don't distort them. Threads that are due at the same nanosecond really race, so two
-runs can differ. A machine has at most 256 cores, and each thread takes two file descriptors. On four
+size and load don't distort them. Only a timeout and a handoff at the same nanosecond really race, so
+without `patience_ns` a run repeats exactly. A busy plain queue keeps the order that it started in, so
+try a few seeds before you rely on a saving.
+
+A machine has at most 256 cores, and each thread takes two file descriptors. On four
 real cores, a million turns of 256 threads took 36 s and 225 MB.
 
 ## What's proved, and what's tested

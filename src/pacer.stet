@@ -2,39 +2,53 @@
 // any thread runs, and jumps to the earliest alarm once they're all asleep. So a wait measures the
 // machine that was described, however few processors the host has and however busy they are.
 //
-// Threads that are due at the same instant run side by side, in whatever order the host picks.
+// Of the threads that are due at one instant, those that end a pause go first, one at a time. The
+// rest then run side by side, so a timeout really races with a handoff.
+import random
 import tasks
 import ./hierarchy { Core }
 
-pub locked port Pacer = Timeline { now, rest, suspend, is_running, rouse, retire }
+pub locked port Pacer = Timeline { now, rest, pause, suspend, is_running, rouse, retire }
 
 const bells = tasks.Notify.new()
 
-// Rousing a thread ends its wait, or its next one if it's still running. It doesn't end a sleep.
-type Thread = running | roused | waiting(deadline: Int?) | asleep(until: Int) | absent
+// Rousing a thread ends its wait, or its next one if it's running, but never a sleep or a pause.
+type Thread =
+  | running
+  | roused
+  | waiting(deadline: Int?)
+  | asleep(until: Int)
+  | pausing(until: Int)
+  | absent
 
 fn Thread.alarm(self) -> Int? {
   match self {
     :waiting(deadline) => deadline
-    :asleep(until) => until
+    :asleep(until) | :pausing(until) => until
     :running | :roused | :absent => none
   }
 }
 
 // `threads` has an item for each core.
-pub type Timeline { time: Int = 0, threads: List<Thread>, running_count: Size }
+pub type Timeline { time: Int = 0, threads: List<Thread>, running_count: Size, rng: random.Rng }
 
-// Starts at 0, with a running thread on each of these cores.
-pub fn Timeline.new(cores: [Core]) -> Timeline {
+// Starts at 0, with a running thread on each of these cores. `rng` orders pauses that end together.
+pub fn Timeline.new(cores: [Core], rng: random.Rng) -> Timeline {
   core_count = 1 + (cores.max() else panic("a trial has a thread"))
   threads =
     List<Thread>.filled_by(core_count, core => if cores.has(core) { :running } else { :absent })
-  Timeline { threads, running_count: cores.size }
+  Timeline { threads, running_count: cores.size, rng }
 }
 
 // Even a sleep of no time lasts until the other threads that are due have had their chance to run.
 pub fn sleep(core: Core, nanos: Int) {
   Pacer.rest(core, nanos)
+  block(core)
+}
+
+// A sleep after which the thread runs alone, so that the host can't decide its place in a queue.
+pub fn pause(core: Core, nanos: Int) {
+  Pacer.pause(core, nanos)
   block(core)
 }
 
@@ -59,6 +73,8 @@ fn Timeline.is_running(self, core: Core) -> Bool { @threads[core] is :running | 
 
 fn Timeline.rest(edit self, core: Core, nanos: Int) { @stop(core, :asleep(@time + nanos)) }
 
+fn Timeline.pause(edit self, core: Core, nanos: Int) { @stop(core, :pausing(@time + nanos)) }
+
 fn Timeline.suspend(edit self, core: Core, deadline: Int?) {
   if @threads[core] is :roused {
     @threads[core] = :running
@@ -71,7 +87,7 @@ fn Timeline.rouse(edit self, core: Core) {
   match @threads[core] {
     :waiting(_) => @resume(core)
     :running => @threads[core] = :roused
-    :roused | :asleep(_) | :absent => {}
+    :roused | :asleep(_) | :pausing(_) | :absent => {}
   }
 }
 
@@ -95,8 +111,19 @@ fn Timeline.stop(edit self, core: Core, state: Thread) {
   }
 
   @time = earliest
-  for due in 0..@threads.size {
-    if @threads[due].alarm() == earliest { @resume(due) }
+  @resume_due()
+}
+
+fn Timeline.resume_due(edit self) {
+  var due = List<Core>()
+  for core, thread in @threads {
+    if thread.alarm() == @time { due.push(core) }
+  }
+
+  if @rng.choice(due.filter(core => @threads[core] is :pausing(_))) is some(first) {
+    @resume(first)
+  } else {
+    for core in due { @resume(core) }
   }
 }
 

@@ -1,4 +1,5 @@
 import cores
+import random
 
 type Diary { entries: List<(Int, Core)> = [] }
 
@@ -8,7 +9,7 @@ fn Diary.read(self) -> List<(Int, Core)> { @entries }
 
 locked port Notes = Diary { write, read }
 
-with Pacer = Timeline.new([0, 1, 2]), Notes = Diary {}
+with Pacer = Timeline.new([0, 1, 2], random.new(1)), Notes = Diary {}
 
 test "threads wake in the order of their alarms, exactly on time" {
   simulate(only: [], () => cores.each(3, core => {
@@ -41,4 +42,21 @@ test "a wait ends when it's roused, even as it begins, or else at its deadline" 
   }))
 
   expect Notes.read() == [(delay, 0), (delay, 1), (40, 2)]
+}
+
+test "a pause ends before a sleep or a wait that's due at the same instant" {
+  delay = each(0, 25)
+  simulate(only: [], () => cores.each(3, core => {
+    Pacer.rouse(core)
+    match core {
+      0 => sleep(core, delay)
+      1 => pause(core, delay)
+      else => wait_until(core, 25, () => false)
+    }
+
+    Notes.write(Pacer.now(), core)
+    Pacer.retire(core)
+  }))
+
+  expect Notes.read()[0] == (delay, 1)
 }

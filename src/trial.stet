@@ -43,7 +43,7 @@ pub fn run(description: Description, policy: Policy) -> Trial {
   workload = description.workload
   lock = policy.new_lock(description.hierarchy)
   watch = policy.new_watch(description.hierarchy)
-  timeline = Timeline.new(description.cores)
+  timeline = Timeline.new(description.cores, generator(workload, 0))
   var queues = lock.new_queues(policy.sidelining)
   var ledger = Ledger { requests_left: workload.turns, journal: Journal.new(description) }
   with Queues = edit queues, Books = edit ledger, Referee = watch, Pacer = timeline {
@@ -51,6 +51,11 @@ pub fn run(description: Description, policy: Policy) -> Trial {
   }
 
   Trial { policy, journal: take ledger.journal }
+}
+
+// Stream 0 is the pacer's, and each core has one of the rest.
+fn generator(workload: Workload, stream: Size) -> random.Rng {
+  random.new(i128(workload.seed) * (max_cores + 1) + stream)
 }
 
 fn work(lock: Lock, workload: Workload, core: Core) {
@@ -64,7 +69,7 @@ fn work(lock: Lock, workload: Workload, core: Core) {
   // A turn is recorded under the core that took it.
   claim before Books.add_turn(request, _) { request.core == core }
 
-  var rng = random.new(i128(workload.seed) * (max_cores + 1) + core + 1)
+  var rng = generator(workload, core + 1)
   loop {
     think(workload, core, edit rng)
     if not Books.take_request() { break }
@@ -105,6 +110,5 @@ fn acquire(lock: Lock, workload: Workload, core: Core, edit rng: random.Rng) -> 
 }
 
 fn think(workload: Workload, core: Core, edit rng: random.Rng) {
-  pause_ns = rng.below(2 * workload.think_ns + 1)
-  if pause_ns > 0 { pacer.sleep(core, pause_ns) }
+  pacer.pause(core, rng.below(2 * workload.think_ns + 1))
 }

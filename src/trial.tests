@@ -141,3 +141,12 @@ test "the description decides the whole record, unless a timeout ties with a han
   turns = run(machine, policy).journal.turns
   expect simulate(only: [], () => run(machine, policy)).journal.turns == turns
 }
+
+test "the seed decides the order of threads that ask at once, and any order can come up" {
+  orders = List.filled_by(60, seed => {
+    workload = Workload { turns: 3, hold_ns: 1, think_ns: 0, data: [], seed }
+    holders(run(describe([3], workload), Policy {}).journal)
+  })
+
+  expect Set.of(orders).size == 6
+}
