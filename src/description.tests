@@ -24,3 +24,14 @@ test refusal {
   `"turns"`, `"patience": 9, "turns"`      => `"workload": line 8: patience isn't allowed here. Did you mean patience_ns?`
   `"touched": 6`, `"touched": 17`          => `"workload.data[1]": can't touch more lines than it has`
 }
+
+test "a workload is refused if its cost could be too large to count" {
+  // Nearly every turn moves 100 lines at a second each, which comes to 10^19 ns.
+  source = example
+    .replace("10000", "100000000")
+    .replace("120", "1000000000")
+    .replace(`16, "touched": 6`, `99, "touched": 99`)
+  expect parse(source) fails Invalid {
+    reason: "the workload writes more than 4,294,967,296 lines in all",
+  }
+}
