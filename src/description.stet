@@ -41,6 +41,13 @@ pub type Description {
     span == cores_in(@levels.map(level => level.count)[index + 1..])
   }
 
+  // The cost and the clock fit, even if each turn follows the longest pause and moves every line.
+  claim every level in @levels {
+    @workload.turns * (2 * @workload.think_ns + @workload.hold_ns)
+        + @workload.turns * @workload.data.sum(region => region.touched) * level.transfer_ns
+      <= Int.max_value()
+  }
+
 pub data Invalid { reason: Text }
 
 pub fn parse(source: [u8]) -> Description {
