@@ -45,4 +45,4 @@
   Each thread holds its first turn for that long, so that a line forms. If nobody timed out, as with
   a single thread, the report says so.
 - So that totals fit, a time in the description is at most one second, a trial has at most 100 million
-  turns, and a region at most 2^32 lines.
+  turns and 2^32 writes, and a region at most 2^32 lines.

@@ -2,7 +2,9 @@
 import json { Json }
 import ./hierarchy { Core, CoreCount, Hierarchy, cores_in, max_cores }
 
-// These ranges keep the simulated clock and the total cost within an Int.
+// This limit and the ranges below keep the simulated clock and the total cost within an Int.
+const max_writes = 1 << 32
+
 pub type Nanos = Int where 0 <= it <= 1_000_000_000
 pub type PositiveNanos = Int where 1 <= it <= 1_000_000_000
 pub type Turns = Int where 1 <= it <= 100_000_000
@@ -68,6 +70,10 @@ pub fn parse(source: [u8]) -> Description {
     if cores.count(other => other == core) > 1 {
       fail Invalid { reason: "the workload lists core {core} twice" }
     }
+  }
+
+  if file.workload.data.sum(region => region.touched) > max_writes / file.workload.turns {
+    fail Invalid { reason: "the workload writes more than {max_writes.with_commas()} lines in all" }
   }
 
   Description { levels: file.machine, hierarchy, workload: file.workload, cores }

@@ -35,3 +35,9 @@ test "a workload is refused if its cost could be too large to count" {
     reason: "the workload writes more than 4,294,967,296 lines in all",
   }
 }
+
+test "a workload may write exactly 2^32 lines" {
+  source = example.replace("10000", "65536").replace(`"lines": 16`, `"lines": 65536`)
+  expect parse(source.replace(`"touched": 6`, `"touched": 65535`)).workload.turns == 65536
+  expect parse(source.replace(`"touched": 6`, `"touched": 65536`)) fails Invalid { .. }
+}
