@@ -27,7 +27,11 @@ type TurnsLeft = Int where 0 <= it
 
 // The lock's fixed plan. Its state is in the Queues port. The queue at depth 0 is the machine's,
 // and the members of a queue at depth d are units of level d, each named by its first core.
-pub type Lock { hierarchy: Hierarchy, limits: List<Count>, first_queues: List<Size> }
+pub type Lock {
+  pub readonly hierarchy: Hierarchy,
+  pub readonly limits: List<Count>,
+  first_queues: List<Size>,
+}
   claim @first_queues.size == @hierarchy.spans.size and @hierarchy.spans.size == @limits.size + 1
   claim every depth, first in @first_queues {
     if depth <= 1 {

@@ -89,6 +89,25 @@ test "tune recommends the simplest of the cheapest settings, or says that none w
   })
 }
 
+test "the settings that are tried are those that the flags name" with scenarios {
+  with_tool(() => {
+    flags = "--limits 7,5 --active 3 --rotate 9"
+    expect run_command("run small.json {flags}").stdout.starts_with("setting   {flags}\n")
+
+    grid = "--try-limits 7 --try-active 3 --try-rotate 9,5"
+    rows = run_command("tune duet.json --wait-ns 350 {grid}").stdout
+    expect rows.lines()[1..8].map(row => row.cut_text("  ").0) == [
+      "plain queue",
+      "--active 3 --rotate 5",
+      "--active 3 --rotate 9",
+      "--limits 7",
+      "--limits 7 --active 3 --rotate 5",
+      "--limits 7 --active 3 --rotate 9",
+      "",
+    ]
+  })
+}
+
 test "stress gives each thread its turns" with scenarios {
   with_tool(() => {
     result = run_command("stress small.json --limits 3,2 --active 1 --turns 5")

@@ -8,7 +8,11 @@ import ./wait_list { Count, Sidelining }
 // limits there are no groups either, and all threads wait in one plain queue.
 pub data Policy { limits: List<Count> = [], sidelining: Sidelining? = none }
 
-pub fn Policy.new_lock(self, machine: Hierarchy) -> Lock { Lock.new(@tree(machine), @limits) }
+pub fn Policy.new_lock(self, machine: Hierarchy) -> Lock {
+  claim result.limits == @limits and (@limits.is_empty() or result.hierarchy == machine)
+
+  Lock.new(@tree(machine), @limits)
+}
 
 pub fn Policy.new_watch(self, machine: Hierarchy) -> Watch {
   claim result.limits == @limits and (@limits.is_empty() or result.hierarchy == machine)

@@ -29,6 +29,11 @@ pub fn run(description: Description, policy: Policy, turns_each: Turns) -> Total
   // The referee goes by the limits that were asked for.
   claim Policy.new_watch(policy, description.hierarchy) called
 
+  // The referee would allow a stricter lock, or one with another passive list.
+  claim before Lock.new_queues(built, sidelining) {
+    built == policy.new_lock(description.hierarchy) and sidelining == policy.sidelining
+  }
+
   lock = policy.new_lock(description.hierarchy)
   bells = List.filled_by(description.hierarchy.core_count, _ => tasks.Notify.new())
   var queues = lock.new_queues(policy.sidelining)

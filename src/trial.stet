@@ -40,6 +40,11 @@ pub fn run(description: Description, policy: Policy) -> Trial {
   claim Policy.new_watch(policy, description.hierarchy) called and result.policy == policy
   claim before Journal.new(given) { given == description }
 
+  // The referee would allow a stricter lock, or one with another passive list.
+  claim before Lock.new_queues(built, sidelining) {
+    built == policy.new_lock(description.hierarchy) and sidelining == policy.sidelining
+  }
+
   workload = description.workload
   lock = policy.new_lock(description.hierarchy)
   watch = policy.new_watch(description.hierarchy)

@@ -109,6 +109,9 @@ test "threads that never pause are always in line, however short the turns are" 
   // So a socket can only go past its limit at the end, when the others have no requests left.
   runs = order.chunks_by(core => core / width).map(turns => turns.size)
   expect runs[..runs.size - 1].all(length => length <= limit)
+
+  // Until then, a socket with a neighbor to pass to gets all of its turns.
+  if sockets > 1 and width > 1 { expect runs[..10].all(length => length == limit) }
 }
 
 test "a plain queue's cost doesn't depend on the order in which the host starts the threads" {

@@ -41,11 +41,7 @@ pub fn WaitList.size(self) -> Int { @active.size + @passive.size }
 pub fn WaitList.has(self, member: Core) -> Bool { @active.has(member) or @passive.has(member) }
 
 pub fn WaitList.has_other_than(self, member: Core) -> Bool {
-  claim if not result {
-    every core: Core {
-      if @has(core) { core == member }
-    }
-  }
+  claim result == any core: Core { @has(core) and core != member }
 
   @size() > Int(@has(member))
 }
