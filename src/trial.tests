@@ -153,3 +153,16 @@ test "the seed decides the order of threads that ask at once, and any order can 
 
   expect Set.of(orders).size == 6
 }
+
+test "another seed gives other pauses and other lines" {
+  [one, other] = [1, 2].map(seed => {
+    data: List<Region> = [Region { lines: 1000, touched: 1 }]
+    run(
+      describe([1], Workload { turns: 5, hold_ns: 1, think_ns: 1000, data, seed }),
+      Policy {},
+    ).journal
+  }) else panic("there are two seeds")
+
+  expect one.turns.map(turn => turn.began_ns) != other.turns.map(turn => turn.began_ns)
+  expect one.caches.touches != other.caches.touches
+}

@@ -57,8 +57,43 @@ def check_fairness(turns, addresses, limits, rotate):
                 assert at - run[0] + 1 == len(run) <= limits[level], (waiter, run)
 
 
+def check_lines(turns, regions):
+    """Checks that each turn writes a run of lines in each region, which may start anywhere."""
+    base, column = 0, 0
+    for region in regions:
+        size, touched = region["lines"], region["touched"]
+        starts = set()
+        for turn in turns:
+            run = [int(line) - base for line in turn["lines"][column : column + touched]]
+            assert run == [(run[0] + offset) % size for offset in range(touched)], turn
+            starts.add(run[0])
+        assert len(starts) == size or len(turns) < 50 * size, region
+        base, column = base + size, column + touched
+
+
+def check_timing(turns, workload):
+    """Checks that all of each thread's time went on pauses, attempts and turns."""
+    think, patience = workload["think_ns"], workload.get("patience_ns")
+    ended, pauses = {}, []
+    for turn in turns:
+        pauses.append(turn["asked_ns"] - ended.get(turn["core"], 0))
+        ended[turn["core"]] = turn["began_ns"] + turn["transfer_ns"] + workload["hold_ns"]
+        timeouts, retrying = turn["timeouts"], turn["queued_ns"] - turn["asked_ns"]
+        if patience is None:
+            assert timeouts == retrying == 0, turn
+        else:
+            assert timeouts * patience <= retrying <= timeouts * (patience + 2 * think), turn
+            assert turn["began_ns"] - turn["queued_ns"] <= patience, turn
+
+    assert 0 <= min(pauses) and max(pauses) <= 2 * think
+
+    # A run without timeouts repeats exactly, so this can't fail by chance.
+    if patience is None and len(turns) >= 500:
+        assert 0.9 * think <= sum(pauses) / len(pauses) <= 1.1 * think
+
+
 def audit(description, limits, rotate):
-    """Checks trace.csv, and returns the moves at each level, the total cost and the waits."""
+    """Checks trace.csv, and returns the moves at each level, the cost, the waits and the turns."""
     levels, workload = description["machine"], description["workload"]
     addresses = list(itertools.product(*(range(level["count"]) for level in levels)))
     with open("trace.csv") as file:
@@ -96,7 +131,9 @@ def audit(description, limits, rotate):
             assert all(t["queued_ns"] >= began for t in outsiders), (level, streak)
 
     check_fairness(turns, addresses, limits, rotate)
-    return moves, total, sorted(turn["began_ns"] - turn["asked_ns"] for turn in turns)
+    check_lines(turns, workload["data"])
+    check_timing(turns, workload)
+    return moves, total, sorted(turn["began_ns"] - turn["asked_ns"] for turn in turns), turns
 
 
 def check_run(description, limits, active=None, rotate=None):
@@ -105,9 +142,13 @@ def check_run(description, limits, active=None, rotate=None):
         flags += ("--limits", ",".join(map(str, limits)))
     result = nearby("run", "machine.json", "--trace", "trace.csv", *flags)
     assert result.returncode == 0, result.stderr
-    moves, total, waits = audit(description, limits, rotate)
+    moves, total, waits, turns = audit(description, limits, rotate)
     lines = result.stdout.splitlines()
-    assert [numbers(line)[0] for line in lines[7:-1]] == moves
+    elapsed = turns[-1]["began_ns"] + turns[-1]["transfer_ns"] + description["workload"]["hold_ns"]
+    assert numbers(lines[2]) == [len(turns), elapsed]
+    assert numbers(lines[3]) == [sum(turn["timeouts"] for turn in turns)]
+    prices = [level["transfer_ns"] for level in description["machine"]]
+    assert [numbers(line) for line in lines[7:-1]] == [[n, p, n * p] for n, p in zip(moves, prices)]
     assert numbers(lines[-1]) == [sum(moves), total]
     assert numbers(lines[4]) == [waits[-(-len(waits) * p // 100) - 1] for p in (50, 99, 100)]
 
@@ -170,19 +211,34 @@ def check_tune():
         setting, cost, waiting = (line[13:] for line in verdict.splitlines())
         limits = re.match(r"--limits (\d+),(\d+)", setting).groups()
         rotate = 16 if "--rotate 16" in setting else None
-        _, total, waits = audit(description, [int(limit) for limit in limits], rotate)
+        _, total, waits, _ = audit(description, [int(limit) for limit in limits], rotate)
         assert numbers(waiting) == [waits[1979], target] and waits[1979] <= target
 
         rows = [re.split(r"  +", row) for row in table.splitlines()[1:]]
         assert all((row[8] == "met") == (numbers(row[7])[0] <= target) for row in rows)
         met = {row[0]: numbers(row[4])[0] for row in rows if row[8] == "met"}
         assert numbers(cost)[0] == total == met[setting] == min(met.values())
+        plain = next(numbers(row[4])[0] for row in rows if row[0] == "plain queue")
+        for row in rows:
+            assert row[5] == f"{1 - numbers(row[4])[0] / plain:.1%}", row
+        assert f"saves {1 - total / plain:.1%} of" in cost
         costs.append(total)
 
     assert costs[0] > costs[1] > costs[2], "a looser target should save more"
 
 
+def check_repeats():
+    """Checks that each row of a search comes out the same when it's run alone."""
+    describe([2, 4], turns=500, hold_ns=100, think_ns=0, data=[{"lines": 12, "touched": 4}])
+    table, _ = nearby("tune", "machine.json", "--wait-ns", 10**6).stdout.split("\n\n")
+    for row in (re.split(r"  +", line) for line in table.splitlines()[1:]):
+        flags = [] if row[0] == "plain queue" else row[0].split()
+        lines = nearby("run", "machine.json", *flags).stdout.splitlines()
+        assert [lines[-1].split()[-1], lines[4].split()[-1]] == [row[3], row[6]], (row, lines)
+
+
 check_random_runs()
 check_crowded_runs()
 check_tune()
+check_repeats()
 check_largest_machine()
