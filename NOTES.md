@@ -9,6 +9,16 @@
   far it went. The counts are shown too.
 - **Whose time is the waiting target in?** The simulated machine's. Real waits would measure the
   host's scheduler, which has other cores and other caches.
+- **Should a timeout that ties with a handoff race in a trial too?** It does, so such runs differ.
+  With round times and no pauses, ties are common, and one plain queue cost from 1.2 to 2.0 million
+  ns. Letting the handoff always win would make every trial repeat, and leave that race to `stress`.
+- **Does a handoff need a bound?** It has none. A thread that keeps joining, and giving up just before
+  the lock reaches it, can keep the lock in its group while a thread outside waits. That takes unlucky
+  timing every time round, so only `stress` sees it, briefly. A bound would mean sending such a group
+  to the back, even if one of its threads waits.
+- **Should one seed decide a saving?** It does, as the spec speaks of one trial. But a busy plain
+  queue keeps its first order, so the example's cost ranges from 3.8 to 5.4 million ns over eight
+  seeds. The alternative is a mean of several trials.
 
 ## Rules that must always hold
 1. Only one thread holds the lock, even when waiters time out during a handoff.

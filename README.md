@@ -31,11 +31,12 @@ out/nearby stress examples/two-sockets.json --limits 3,2 --active 2
 ```
 - **`tune`** tries a plain queue and a grid of settings. It exits with 1 if none met the target.
 - **`run`** tries one setting. With `--active 2`, two threads queue in each innermost group, and the
-  rest go on its passive list. `--rotate 32` lets the eldest of those in after 32 turns.
+  rest go on its passive list. `--rotate 32` lets the eldest of those in after at most 32 turns.
 - **`stress`** drops the model, and races real timeouts against handoffs as fast as it can.
 - **`--trace`** saves the recorded order as CSV: each turn's core, times, cost and lines.
 
-Each command has `--help`. Bad input exits with 2, and output that was lost with 3.
+Each command has `--help`. Bad input exits with 2, output that was lost with 3, and a run that can't
+get memory or file descriptors with 102.
 
 ## The description
 See [examples/two-sockets.json](examples/two-sockets.json). `machine` lists levels from the outside
@@ -58,7 +59,9 @@ without `patience_ns` a run repeats exactly. A busy plain queue keeps the order 
 try a few seeds before you rely on a saving.
 
 A machine has at most 256 cores, and each thread takes two file descriptors. On four
-real cores, a million turns of 256 threads took 36 s and 225 MB.
+real cores, a million turns of 256 threads took 26 s and 203 MB. The record takes 16 bytes for each
+write, and `tune` holds two records at once. Each timeout is played out too, so a run is slow if
+`patience_ns` is far below the waits.
 
 ## What's proved, and what's tested
 **Proved of the lock,** for any tree, any setting and any order of the threads' steps, with timeouts
@@ -76,13 +79,15 @@ at any moment (src/interleaving.stet):
 
 These proofs run the lock's own code one step at a time, and rely on each queue's latch to make a
 step atomic. They don't cover the loop that strings steps into a `join` or a `release`, or sleeping
-and waking. Nor do they say that a handoff ends, that no step panics, or that neighbors are
-preferred. All of that is only tested.
+and waking. Nor do they say that no step panics, or that neighbors are preferred. All of that is only
+tested. A handoff has no bound on its steps: threads that keep joining, and giving up just before the
+lock reaches them, can keep it from a waiter. That can't happen on the simulated clock.
 
 **Proved of the reports**
 - The counts of moved lines, each turn's cost and the total are exactly those of the recorded writes.
   Each write is recorded under its turn's core, and a turn has as many as the description says.
 - A record goes by the description's hierarchy and prices, and no turn changes those.
+- A run's lock is built with the limits and the passive list that it's reported under.
 - A trial met the target exactly when its wait at the target's percentile is within the target.
 - The recommended trial met the target, going by its own recorded waits. There's a recommendation
   whenever a trial met the target, and no such trial cost less.
@@ -102,8 +107,9 @@ notes. How it notes a wait or the end of a turn is only tested.
   trees of up to 8 levels or 64 groups in a queue. The random runs also check both bounds on waiting,
   and that turns keep coming.
 - test/stress.sh races up to 256 real threads, and fails unless each run had timeouts.
-- test/audit.py works out the reported costs and waits again from real runs' traces, and checks the
-  limits and both bounds on waiting there.
+- The host's order of threads changes nothing in a record, unless a timeout ties with a handoff.
+- test/audit.py works out the reported costs, waits and timeouts again from real runs' traces, and
+  checks the pauses, the lines, the limits and both bounds on waiting there.
 
 To read the lock, start with src/lock.stet. Each of its queues has a short latch of its own, in place
 of atomic words, so its real speed says nothing about a production lock's.
