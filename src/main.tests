@@ -108,6 +108,102 @@ test "the settings that are tried are those that the flags name" with scenarios 
   })
 }
 
+// Threads that never pause and have no data, so that each turn takes 100 ns.
+fn write_crowd(cores: Int, turns: Int, patience_ns: Int) {
+  source = """
+    \{
+      "machine": [\{ "name": "core", "count": {cores}, "transfer_ns": 10 }],
+      "workload": \{
+        "turns": {turns}, "hold_ns": 100, "think_ns": 0, "patience_ns": {patience_ns}, "data": []
+      }
+    }
+    """
+
+  scenarios.write_file("crowd.json", source)
+}
+
+const no_moves = """
+  moved to another  lines  ns each  cost ns
+  core                  0       10        0
+  total                 0                 0
+  """
+
+test "a waiter that's chosen as its patience runs out has no timeout" with scenarios {
+  (patience_ns, timeouts) = each((100, 0), (99, 999), (50, 999))
+  with_tool(() => {
+    write_crowd(cores: 2, turns: 1000, patience_ns)
+    stdout = """
+      setting   plain queue
+      threads   2
+      turns     1,000 in 100,000 ns
+      timeouts  {timeouts}
+      wait ns   median 100, p99 100, longest 100
+
+      {no_moves}
+
+      """
+
+    expect run_command("run crowd.json") == CommandResult { stdout }
+  })
+}
+
+test "the waiters that aren't chosen as their patience runs out all time out" with scenarios {
+  flags = each("", "--active 1 --rotate 2")
+  with_tool(() => {
+    write_crowd(cores: 20, turns: 20, patience_ns: 100)
+    stdout = """
+      setting   {if flags.is_empty() { "plain queue" } else { flags }}
+      threads   20
+      turns     20 in 2,000 ns
+      timeouts  171
+      wait ns   median 900, p99 1,900, longest 1,900
+
+      {no_moves}
+
+      """
+
+    expect run_command("run crowd.json {flags}") == CommandResult { stdout }
+  })
+}
+
+test "run and tune both let a handoff win a tie that the transfers bring about" with scenarios {
+  with_tool(() => {
+    source =
+      duet.replace(`"turns": 5, "hold_ns": 50`, `"turns": 1000, "hold_ns": 100, "patience_ns": 200`)
+    scenarios.write_file("tied.json", source.replace(`3, "touched": 3`, `1, "touched": 1`))
+    ran = """
+      setting   --limits 4
+      threads   2
+      turns     1,000 in 199,900 ns
+      timeouts  0
+      wait ns   median 200, p99 200, longest 200
+
+      moved to another  lines  ns each  cost ns
+      socket              999      100   99,900
+      core                  0       10        0
+      total               999            99,900
+
+      """
+
+    expect run_command("run tied.json --limits 4") == CommandResult { stdout: ran }
+
+    tuned = """
+      setting      socket moves  core moves  cost ns  saved  timeouts  longest ns  target
+      plain queue           999           0   99,900   0.0%         0         200     met
+      --limits 1            999           0   99,900   0.0%         0         200     met
+      --limits 4            999           0   99,900   0.0%         0         200     met
+
+      recommended  plain queue
+      cost         99,900 ns, which saves 0.0% of a plain queue's
+      waiting      longest 200 ns, within 200
+
+      """
+
+    expect run_command("tune tied.json --wait-ns 200 --try-limits 1,4 --no-passive")
+      == CommandResult { stdout: tuned }
+  })
+}
+
 test "stress gives each thread its turns" with scenarios {
   with_tool(() => {
     result = run_command("stress small.json --limits 3,2 --active 1 --turns 5")

@@ -2,8 +2,10 @@
 // any thread runs, and jumps to the earliest alarm once they're all asleep. So a wait measures the
 // machine that was described, however few processors the host has and however busy they are.
 //
-// Of the threads that are due at one instant, those that end a pause go first, one at a time. The
-// rest then run side by side, so a timeout really races with a handoff.
+// Of the threads that are due at one instant, those that end a pause go first, one at a time. A
+// sleep ends next, so a handoff beats a timeout. The waits that it didn't rouse end straight after,
+// ahead of any new pause or sleep. They run side by side, since the order in which threads leave a
+// queue changes nothing. So the host settles no tie.
 import random
 import tasks
 import ./hierarchy { Core }
@@ -13,10 +15,12 @@ pub locked port Pacer = Timeline { now, rest, pause, suspend, is_running, rouse,
 const bells = tasks.Notify.new()
 
 // Rousing a thread ends its wait, or its next one if it's running, but never a sleep or a pause.
+// An `expiring` thread has reached its deadline, and waits only for the running threads to stop.
 type Thread =
   | running
   | roused
   | waiting(deadline: Int?)
+  | expiring(deadline: Int)
   | asleep(until: Int)
   | pausing(until: Int)
   | absent
@@ -24,7 +28,7 @@ type Thread =
 fn Thread.alarm(self) -> Int? {
   match self {
     :waiting(deadline) => deadline
-    :asleep(until) | :pausing(until) => until
+    :expiring(until) | :asleep(until) | :pausing(until) => until
     :running | :roused | :absent => none
   }
 }
@@ -85,7 +89,7 @@ fn Timeline.suspend(edit self, core: Core, deadline: Int?) {
 
 fn Timeline.rouse(edit self, core: Core) {
   match @threads[core] {
-    :waiting(_) => @resume(core)
+    :waiting(_) | :expiring(_) => @resume(core)
     :running => @threads[core] = :roused
     :roused | :asleep(_) | :pausing(_) | :absent => {}
   }
@@ -120,10 +124,20 @@ fn Timeline.resume_due(edit self) {
     if thread.alarm() == @time { due.push(core) }
   }
 
-  if @rng.choice(due.filter(core => @threads[core] is :pausing(_))) is some(first) {
+  expiring = due.filter(core => @threads[core] is :expiring(_))
+  if not expiring.is_empty() {
+    for core in expiring { @resume(core) }
+  } else if @rng.choice(due.filter(core => @threads[core] is :pausing(_))) is some(first) {
     @resume(first)
   } else {
-    for core in due { @resume(core) }
+    has_sleeper = due.any(core => @threads[core] is :asleep(_))
+    for core in due {
+      if has_sleeper and @threads[core] is :waiting(_) {
+        @threads[core] = :expiring(@time)
+      } else {
+        @resume(core)
+      }
+    }
   }
 }
 

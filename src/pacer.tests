@@ -60,3 +60,22 @@ test "a pause ends before a sleep or a wait that's due at the same instant" {
 
   expect Notes.read()[0] == (delay, 1)
 }
+
+test "a wait that's due as a sleep ends goes after it, but before what the sleeper does next" {
+  is_pause = each(false, true)
+  simulate(only: [], () => cores.each(3, core => {
+    if core == 1 {
+      sleep(core, 25)
+      Notes.write(Pacer.now(), core)
+      if is_pause { pause(core, 0) } else { sleep(core, 0) }
+    } else {
+      wait_until(core, 25, () => false)
+    }
+
+    Notes.write(Pacer.now(), core)
+    Pacer.retire(core)
+  }))
+
+  notes = Notes.read()
+  expect notes[0] == (25, 1) and notes[1..3].sorted() == [(25, 0), (25, 2)] and notes[3] == (25, 1)
+}

@@ -20,6 +20,9 @@ fn holders(journal: Journal) -> List<Core> { journal.turns.map(turn => turn.requ
 
 const one_line = Region { lines: 1, touched: 1 }
 
+// A line's first touch is free, so about half of a short trial's turns move nothing.
+const often_new = Region { lines: 12, touched: 1 }
+
 // Works out the cost again from the order alone, with the small machine's shape written out.
 fn plain_cost(journal: Journal) -> Int {
   touches = journal.caches.touches
@@ -120,19 +123,23 @@ test "a plain queue's cost doesn't depend on the order in which the host starts 
   expect simulate(only: [], () => run(machine, Policy {})).journal.caches.cost_ns == cost_ns
 }
 
-test "the description decides the whole record, unless a timeout ties with a handoff" (
+test "the description decides the whole record, whatever ties it has" (
   sockets: Few,
   width: Few,
   limit: Few?,
   active: Few?,
   seed: Int,
 ) {
-  // Each of these has many ties. In the last, threads time out together, but never as a turn ends.
+  // Each of these has many ties. With a patience of 151, threads time out together, but never as a
+  // turn ends. In the last three they do, and the very last has turns that take no time as well.
   workload = each(
     Workload { turns: 20, hold_ns: 0, think_ns: 0, data: [], seed },
     Workload { turns: 20, hold_ns: 50, think_ns: 0, data: [one_line], seed },
     Workload { turns: 20, hold_ns: 1, think_ns: 2, data: [], seed },
     Workload { turns: 20, hold_ns: 100, think_ns: 0, patience_ns: 151, data: [], seed },
+    Workload { turns: 20, hold_ns: 100, think_ns: 0, patience_ns: 100, data: [], seed },
+    Workload { turns: 20, hold_ns: 1, think_ns: 1, patience_ns: 2, data: [], seed },
+    Workload { turns: 20, hold_ns: 0, think_ns: 0, patience_ns: 50, data: [often_new], seed },
   )
 
   machine = describe([sockets, width], workload)
@@ -165,4 +172,33 @@ test "another seed gives other pauses and other lines" {
 
   expect one.turns.map(turn => turn.began_ns) != other.turns.map(turn => turn.began_ns)
   expect one.caches.touches != other.caches.touches
+}
+
+test "a waiter whose patience runs out as a turn ends still holds a group to its limit" (
+  seed: Int,
+) {
+  // Core 2 is alone in its socket, and waits for exactly the other socket's two turns.
+  workload = Workload {
+    turns: 12,
+    hold_ns: 100,
+    think_ns: 0,
+    patience_ns: 200,
+    data: [],
+    cores: [0, 1, 2],
+    seed,
+  }
+
+  machine = describe([2, 2], workload)
+  journal = simulate(only: [], () => run(machine, Policy { limits: [2] })).journal
+  waits = journal.turns.filter(turn => turn.request.core == 2).map(turn => turn.wait_ns())
+  expect waits[1..4] == [200, 200, 200] and journal.timeouts() == 0
+}
+
+test "a passive waiter whose patience runs out as a turn ends is still rotated in" {
+  // The third to ask rests. The second overtakes it, and the first would too, but for the rotation.
+  workload = Workload { turns: 4, hold_ns: 100, think_ns: 0, patience_ns: 200, data: [] }
+  policy = Policy { sidelining: Sidelining { active: 1, rotate: 1 } }
+  journal = simulate(only: [], () => run(describe([3], workload), policy)).journal
+  expect journal.turns.map(turn => turn.request.queued_ns) == [0, 0, 0, 100]
+  expect journal.timeouts() == 0
 }
