@@ -5,12 +5,12 @@ import ./wait_list { Sidelining }
 
 const small: [u8] = embed "../examples/small.json"
 
-// A move costs 100 ns between the outermost units, and less at each level inside them.
-fn describe(counts: [CoreCount], workload: Workload) -> Description {
+// A move costs `farthest_ns` between the outermost units, and less at each level inside them.
+fn describe(counts: [CoreCount], workload: Workload, farthest_ns: Int = 100) -> Description {
   levels = List.filled_by(counts.size, at => Level {
     name: "unit",
     count: counts[at],
-    transfer_ns: 100 / (at + 1),
+    transfer_ns: farthest_ns / (at + 1),
   })
 
   description.parse("\{\"machine\": {json.encode(levels)}, \"workload\": {json.encode(workload)}}")
@@ -123,6 +123,13 @@ test "a plain queue's cost doesn't depend on the order in which the host starts 
   expect simulate(only: [], () => run(machine, Policy {})).journal.caches.cost_ns == cost_ns
 }
 
+fn policy_of(limit: Few?, active: Few?) -> Policy {
+  Policy {
+    limits: if limit is some(most) { [most] } else { [] },
+    sidelining: active.map(count => Sidelining { active: count, rotate: 2 }),
+  }
+}
+
 test "the description decides the whole record, whatever ties it has" (
   sockets: Few,
   width: Few,
@@ -143,11 +150,7 @@ test "the description decides the whole record, whatever ties it has" (
   )
 
   machine = describe([sockets, width], workload)
-  policy = Policy {
-    limits: if limit is some(most) { [most] } else { [] },
-    sidelining: active.map(count => Sidelining { active: count, rotate: 2 }),
-  }
-
+  policy = policy_of(limit, active)
   turns = run(machine, policy).journal.turns
   expect simulate(only: [], () => run(machine, policy)).journal.turns == turns
 }
@@ -201,4 +204,121 @@ test "a passive waiter whose patience runs out as a turn ends is still rotated i
   journal = simulate(only: [], () => run(describe([3], workload), policy)).journal
   expect journal.turns.map(turn => turn.request.queued_ns) == [0, 0, 0, 100]
   expect journal.timeouts() == 0
+}
+
+type Doing = pausing(until: Int) | waiting(deadline: Int) | holding(until: Int) | finished
+
+// `request` is none between a thread's turn and its asking for the next.
+data ModelThread { rng: random.Rng, doing: Doing = :finished, request: Request? = none }
+
+// Plays a trial out with no threads and no pacer, by the order that NOTES.md gives for a
+// nanosecond. It draws from the same seeds. Every core has a thread, and every attempt a deadline.
+type Model {
+  workload: Workload,
+  lock: Lock,
+  journal: Journal,
+  threads: List<ModelThread>,
+  rng: random.Rng,
+  baton: Baton? = none,
+  request_count: Size = 0,
+  now: Int = 0,
+}
+
+fn model_turns(machine: Description, policy: Policy) -> List<Turn> {
+  workload = machine.workload
+  var model = Model {
+    workload,
+    lock: policy.new_lock(machine.hierarchy),
+    journal: Journal.new(machine),
+    threads: machine.cores.map(core => ModelThread { rng: generator(workload, core + 1) }),
+    rng: generator(workload, 0),
+  }
+
+  for core in machine.cores { model.pause(core) }
+  var queues = model.lock.new_queues(policy.sidelining)
+  with Queues = edit queues {
+    while model.journal.turns.size < workload.turns { model.play_nanosecond() }
+  }
+
+  model.journal.turns
+}
+
+fn Model.play_nanosecond(edit self) {
+  @join_all()
+  _ = @end_turn()
+  for core in @cores_that_are(:waiting(@now)) { @time_out(core) }
+  @join_all()
+  while @end_turn() { @join_all() }
+  @now += 1
+}
+
+fn Model.cores_that_are(self, doing: Doing) -> List<Core> {
+  List<Core>.filled_by(@threads.size, core => core).filter(core => @threads[core].doing == doing)
+}
+
+fn Model.pause(edit self, core: Core) {
+  edit thread = @threads[core]
+  thread.doing = :pausing(@now + thread.rng.below(2 * @workload.think_ns + 1))
+}
+
+fn Model.join_all(edit self) {
+  while @rng.choice(@cores_that_are(:pausing(@now))) is some(core) {
+    if @threads[core].request is none and @request_count < @workload.turns {
+      @request_count += 1
+      @threads[core].request = Request { core, asked_ns: @now, queued_ns: @now, timeouts: 0 }
+    }
+
+    if edit @threads[core].request is some(request) {
+      request.queued_ns = @now
+      @threads[core].doing =
+        :waiting(@now + (@workload.patience_ns else panic("it has a patience")))
+      if @lock.join(core) is some(successor) { @begin_turn(successor) }
+    } else {
+      @threads[core].doing = :finished
+    }
+  }
+}
+
+fn Model.time_out(edit self, core: Core) {
+  if @lock.stop_waiting(core) is not none { panic("a chosen waiter has begun its turn") }
+  edit request = @threads[core].request else panic("a waiter has asked")
+  request.timeouts += 1
+  @pause(core)
+}
+
+fn Model.begin_turn(edit self, core: Core) {
+  @baton = @lock.stop_waiting(core)
+  request = @threads[core].request.take() else panic("a waiter has asked")
+  transfer_ns = @journal.add_turn(request, @now)
+  @threads[core].doing = :holding(@now + @workload.hold_ns + transfer_ns)
+}
+
+// Returns whether a turn was due to end.
+fn Model.end_turn(edit self) -> Bool {
+  [core] = @cores_that_are(:holding(@now)) else return false
+  baton = @baton.take() else panic("the holder has the baton")
+  if @lock.release(core, baton) is some(successor) { @begin_turn(successor) }
+  @pause(core)
+  true
+}
+
+type Brief = Int where 0 <= it <= 2
+type Patience = Int where 1 <= it <= 8
+
+test "threads settle their ties in the order that a plain model does" (
+  sockets: Few,
+  width: Few,
+  limit: Few?,
+  active: Few?,
+  hold_ns: Brief,
+  think_ns: Brief,
+  patience_ns: Patience,
+  seed: Int,
+) {
+  // Every time is a few nanoseconds at most, so ties of all kinds are common.
+  workload = Workload { turns: 20, hold_ns, think_ns, patience_ns, data: [often_new], seed }
+  machine = describe([sockets, width], workload, farthest_ns: 2)
+  policy = policy_of(limit, active)
+  expect simulate(only: [], () => run(machine, policy)).journal.turns
+    == model_turns(machine, policy)
 }
