@@ -4,6 +4,7 @@
 Everything here is worked out again from the spec's words and the description.
 """
 import bisect
+import contextlib
 import csv
 import itertools
 import json
@@ -87,8 +88,8 @@ def check_timing(turns, workload):
 
     assert 0 <= min(pauses) and max(pauses) <= 2 * think
 
-    # A run without timeouts repeats exactly, so this can't fail by chance.
-    if patience is None and len(turns) >= 500:
+    # A run repeats exactly, so this can't fail by chance.
+    if len(turns) >= 500:
         assert 0.9 * think <= sum(pauses) / len(pauses) <= 1.1 * think
 
 
@@ -227,18 +228,54 @@ def check_tune():
     assert costs[0] > costs[1] > costs[2], "a looser target should save more"
 
 
-def check_repeats():
-    """Checks that each row of a search comes out the same when it's run alone."""
-    describe([2, 4], turns=500, hold_ns=100, think_ns=0, data=[{"lines": 12, "touched": 4}])
-    table, _ = nearby("tune", "machine.json", "--wait-ns", 10**6).stdout.split("\n\n")
+def report_and_trace(*arguments):
+    result = nearby(*arguments, "--trace", "trace.csv")
+    assert result.returncode == 0, result.stderr
+    with open("trace.csv", "rb") as file:
+        return result.stdout, file.read()
+
+
+@contextlib.contextmanager
+def one_processor():
+    processors = os.sched_getaffinity(0)
+    os.sched_setaffinity(0, [min(processors)])
+    yield
+    os.sched_setaffinity(0, processors)
+
+
+def check_repeats(**workload):
+    """Checks that a search comes out the same on one processor, and each row when it's run alone."""
+    describe([2, 4], turns=500, **workload)
+    search = ("tune", "machine.json", "--wait-ns", 10**6)
+    report, best_trace = report_and_trace(*search)
+    with one_processor():
+        assert report_and_trace(*search) == (report, best_trace), workload
+
+    table, verdict = report.split("\n\n")
     for row in (re.split(r"  +", line) for line in table.splitlines()[1:]):
         flags = [] if row[0] == "plain queue" else row[0].split()
-        lines = nearby("run", "machine.json", *flags).stdout.splitlines()
-        assert [lines[-1].split()[-1], lines[4].split()[-1]] == [row[3], row[6]], (row, lines)
+        alone, trace = report_and_trace("run", "machine.json", *flags)
+        lines = [line.split() for line in alone.splitlines()]
+        moves, cost, timeouts, longest = row[1:3], row[3], row[5], row[6]
+        assert [line[1] for line in lines[7:-1]] == moves, (row, alone)
+        assert [lines[-1][-1], lines[3][-1], lines[4][-1]] == [cost, timeouts, longest], (row, alone)
+        assert (timeouts != "0") == ("patience_ns" in workload), row
+        if row[0] == verdict.splitlines()[0][13:]:
+            assert trace == best_trace, row
+
+
+def check_repeats_with_ties():
+    data = [{"lines": 12, "touched": 4}]
+    check_repeats(hold_ns=100, think_ns=0, data=data)
+    check_repeats(hold_ns=100, think_ns=0, patience_ns=700, data=data)
+    check_repeats(hold_ns=2, think_ns=1, patience_ns=4, data=[])
+
+    # A line's first touch is free, so many of these turns take no time.
+    check_repeats(hold_ns=0, think_ns=0, patience_ns=150, data=[{"lines": 300, "touched": 1}])
 
 
 check_random_runs()
 check_crowded_runs()
 check_tune()
-check_repeats()
+check_repeats_with_ties()
 check_largest_machine()
