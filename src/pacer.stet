@@ -119,6 +119,15 @@ fn Timeline.stop(edit self, core: Core, state: Thread) {
 }
 
 fn Timeline.resume_due(edit self) {
+  // It never wakes both a sleeper and a waiter, who would then race.
+  claim every sleeper, was in old @threads {
+    every waiter, other in old @threads {
+      if was is :asleep(_) and other is :waiting(_) | :expiring(_) {
+        @threads[sleeper] is not :running or @threads[waiter] is not :running
+      }
+    }
+  }
+
   var due = List<Core>()
   for core, thread in @threads {
     if thread.alarm() == @time { due.push(core) }
@@ -132,7 +141,14 @@ fn Timeline.resume_due(edit self) {
   } else {
     has_sleeper = due.any(core => @threads[core] is :asleep(_))
     for core in due {
-      if has_sleeper and @threads[core] is :waiting(_) {
+      invariant @threads.size == (old @threads).size
+      invariant every other, was in old @threads {
+        if (was is :asleep(_)) != has_sleeper {
+          @threads[other] == was or @threads[other] is :expiring(_)
+        }
+      }
+
+      if has_sleeper and @threads[core] is not :asleep(_) {
         @threads[core] = :expiring(@time)
       } else {
         @resume(core)
