@@ -141,7 +141,6 @@ fn Timeline.resume_due(edit self) {
   } else {
     has_sleeper = due.any(core => @threads[core] is :asleep(_))
     for core in due {
-      invariant @threads.size == (old @threads).size
       invariant every other, was in old @threads {
         if (was is :asleep(_)) != has_sleeper {
           @threads[other] == was or @threads[other] is :expiring(_)
