@@ -54,9 +54,11 @@ the time to move a line between two of them. The `workload` has:
 | `seed` | optional: picks the pauses, the lines, and the order of threads that ask at once |
 
 Times are the simulated machine's: its clock moves only when every thread is asleep, so the host's
-size and load don't distort them. Only a timeout and a handoff at the same nanosecond really race, so
-without `patience_ns` a run repeats exactly. A busy plain queue keeps the order that it started in, so
-try a few seeds before you rely on a saving.
+size and load don't distort them. The same description and flags always give the same report and trace,
+and each row of `tune` has the numbers that `run` gives for that setting. If a turn ends just as a
+waiter's patience runs out, the handoff comes first ([NOTES.md](NOTES.md) has the order of all ties),
+so only `stress` races the two. A busy plain queue keeps the order that it started in, so try a few
+seeds before you rely on a saving.
 
 A machine has at most 256 cores, and each thread takes two file descriptors. On four
 real cores, a million turns of 256 threads took 26 s and 203 MB. The record takes 16 bytes for each
@@ -95,6 +97,9 @@ lock reaches them, can keep it from a waiter. That can't happen on the simulated
 Choosing a turn's lines, timing the waits, getting the record back from the threads, and printing the
 numbers and the trace are only tested.
 
+**Proved of the simulated clock:** when it wakes the threads that are due, it never wakes both a holder
+to end its turn and a waiter to time out. Which goes first, and that runs repeat, is only tested.
+
 **Enforced by the compiler.** Holding the lock means having its one baton, which can't be copied.
 
 **Checked on every turn of every run,** by a referee that stops the program: only one thread holds
@@ -107,9 +112,11 @@ notes. How it notes a wait or the end of a turn is only tested.
   trees of up to 8 levels or 64 groups in a queue. The random runs also check both bounds on waiting,
   and that turns keep coming.
 - test/stress.sh races up to 256 real threads, and fails unless each run had timeouts.
-- The host's order of threads changes nothing in a record, unless a timeout ties with a handoff.
+- The host's order of threads changes nothing in a record, and ties are settled as in a plain model
+  that has no threads.
 - test/audit.py works out the reported costs, waits and timeouts again from real runs' traces, and
-  checks the pauses, the lines, the limits and both bounds on waiting there.
+  checks the pauses, the lines, the limits and both bounds on waiting there. It also checks that
+  `tune` gives the same bytes on one processor as on all, and that `run` agrees with each row.
 
 To read the lock, start with src/lock.stet. Each of its queues has a short latch of its own, in place
 of atomic words, so its real speed says nothing about a production lock's.
