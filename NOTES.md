@@ -1,7 +1,9 @@
 # Notes
 
 ## Open questions about the spec
-None.
+- Should a kind be able to wait without a timeout when the workload has `patience_ns`? For now it
+  can't: `null` means that an optional field is left out, as elsewhere, so the workload's applies. To
+  get that effect, give `patience_ns` to the other kinds and not to the workload.
 
 ## Rules that must always hold
 1. Only one thread holds the lock, even when waiters time out during a handoff.
@@ -10,8 +12,10 @@ None.
    list is rotated back in. While a thread waits, its neighbors take at most `--rotate` + 1 turns for
    each thread in the line that it found, and a sibling passes its group at most once between that
    group's turns.
-4. Reported transfer costs match the recorded order exactly.
-5. A recommended setting met the target in its trial, and no setting that met it cost less.
+4. Reported transfer costs match the recorded order of reads and writes exactly, and the kinds' turns,
+   timeouts and costs add up to the totals.
+5. A recommended setting met every kind's target in its trial, and no setting that did so cost less.
+   Without `kinds`, all threads are one kind.
 6. The same description and flags always give the same report and trace from `run` and from `tune`.
 7. Running a recommended setting, or any other row of `tune`, gives the very cost and waits that
    `tune` showed for it.
@@ -36,17 +40,26 @@ None.
   4. Threads from 2 and 3 whose next pause is 0 join, in an order that's drawn from the seed.
   5. A turn that takes no time ends, so it's too late for the waiters in 3. If its thread's next pause
      is 0, it joins before another turn ends.
-- Every touch is a write, so a line has one owner. Its first touch is free, caches never evict, and a
-  turn's transfers happen one after another. The lock's own lines aren't modeled: add a region of one
-  line to stand for them.
+- A line's first touch is free. After that, a read by a core with no copy is one move, from the nearest
+  copy. A write while another core has a copy is one move, at the level of the farthest, and leaves
+  only the writer's. Nearest and farthest go by the hierarchy, whatever the prices.
+- Caches never evict, and a turn's transfers happen one after another. The lock's own lines aren't
+  modeled: add a region of one line, which every kind writes, to stand for them.
+- Each turn draws a start in every region, even one that its kind doesn't touch. So the nth turn has
+  the same starts whichever kind takes it. A run of lines wraps around at the end of its region.
+- A kind that had no turn misses its target. `closest` is the first row whose greatest excess over a
+  kind's target is least. No turn is an infinite excess, so all rows with such a kind tie.
+- Kinds' names are case-sensitive. A region needs a valid `touched` even if every kind has `data`.
 - Only threads go passive, never groups. A passive thread is served at once if its queue is empty.
 - "The least data" is the least transfer cost, and not the fewest lines moved.
 - A saving comes from one trial of each setting, with the description's seed.
 - `tune` tries no inner limit above an outer one. The plain queue is a candidate too, and of two
   trials that cost the same, the one listed first is recommended.
 - `tune --trace` saves nothing if no setting met the target.
-- `stress` uses only the description's cores, and picks its own timeouts, of up to 200 microseconds.
-  Each thread holds its first turn for that long, so that a line forms. If nobody timed out, as with
-  a single thread, the report says so.
+- `stress` uses only the workload's or the kinds' cores, and picks its own timeouts, of up to 200
+  microseconds. Each thread holds its first turn for that long, so that a line forms. If nobody timed
+  out, as with a single thread, the report says so.
 - So that totals fit, a time in the description is at most one second, a trial has at most 100 million
-  turns and 2^32 writes, and a region at most 2^32 lines. There are no further caps on memory or time.
+  turns and 2^32 reads and writes, and a region at most 2^32 lines. Each kind is counted as if it took
+  every turn, and `touched` counts only for a kind without `data`. There are no further caps on memory
+  or time.
