@@ -1,23 +1,36 @@
-// Models which core's cache owns each line of the protected data, and what moving lines costs.
+// Models which cores' caches have a copy of each line of the protected data, and what moving lines
+// costs.
 //
-// Every touch is a write, so a line has one owner: the core that touched it last. A line's first
-// touch loads it from memory, which isn't a transfer between caches and costs nothing here.
+// A read adds a copy, and a write leaves only the writer's. A line's first touch loads it from
+// memory, which isn't a transfer between caches and costs nothing here.
 import ./hierarchy { Core, Hierarchy }
 
 pub type Line = Size
-pub data Touch { line: Line, core: Core }
+pub data Touch { line: Line, core: Core, is_write: Bool }
 
 // The recorded order of touches, and the transfers that it caused. `transfer_ns` and `moves` have
 // an item for each level: the price of moving a line between two of its units, and how many moved.
+//
+// A line's owner has its oldest copy, and its readers have the rest. Keeping them apart spares a
+// list for each line that has just one copy.
 pub type Caches {
   pub readonly hierarchy: Hierarchy,
   pub readonly transfer_ns: List<Size>,
   pub readonly touches: List<Touch>,
   pub readonly moves: List<Int>,
   pub readonly cost_ns: Int,
-  owners: Map<Line, Core>,
+  owners: Map<Line, Core> = Map(),
+  readers: Map<Line, List<Core>> = Map(),
 } where transfer_ns.size == hierarchy.spans.size and moves.size == hierarchy.spans.size
-  claim every line: Line { @owners.get(line) == last_to_touch(@touches, line) }
+  claim every line: Line {
+    copies = copies_of(@touches, line)
+    @owners.get(line) == copies.first()
+      and if @readers.get(line) is some(rest) {
+        copies.size > 0 and rest == copies[1..]
+      } else {
+        copies.size <= 1
+      }
+  }
 
   // The reported numbers are exactly those of the recorded order.
   claim every level in 0..@moves.size { @moves[level] == moves_across(@hierarchy, @touches, level) }
@@ -32,31 +45,67 @@ pub fn Caches.new(hierarchy: Hierarchy, transfer_ns: [Size]) -> Caches {
   claim result.hierarchy == hierarchy and result.transfer_ns == transfer_ns
 
   moves = List.filled(transfer_ns.size, 0)
-  Caches { hierarchy, transfer_ns: copy transfer_ns, touches: [], moves, cost_ns: 0, owners: Map() }
+  Caches { hierarchy, transfer_ns: copy transfer_ns, touches: [], moves, cost_ns: 0 }
 }
 
 // Records a touch, and brings the line to the core's cache.
-pub fn Caches.touch(edit self, core: Core, line: Line) {
-  claim @touches == old @touches + [Touch { line, core }]
+pub fn Caches.touch(edit self, touch: Touch) {
+  claim @touches == old @touches + [touch]
 
-  if @owners.get(line) is some(owner) and @hierarchy.boundary(owner, core) is some(level) {
+  Touch { line, core, is_write } = touch
+  edit owner = @owners.get_or_insert(line, core)
+  var crossed: Size? = none
+  if is_write {
+    crossed = farthest(@hierarchy, core, owner, @readers.swap_remove(line) else [])
+    owner = core
+  } else if core != owner {
+    edit readers = @readers.get_or_insert(line, [])
+    if not readers.has(core) {
+      crossed = nearest(@hierarchy, core, owner, readers)
+      readers.push(core)
+    }
+  }
+
+  if crossed is some(level) {
     @moves[level] += 1
     @cost_ns += @transfer_ns[level]
   }
 
-  @owners[line] = core
-  @touches.push(Touch { line, core })
+  @touches.push(touch)
 }
 
-spec fn last_to_touch(touches: [Touch], line: Line) -> Core? {
-  last = touches.last() else return none
-  if last.line == line { last.core } else { last_to_touch(touches[..touches.size - 1], line) }
+// Returns the level of the nearest copy, or none if the core has one.
+fn nearest(hierarchy: Hierarchy, core: Core, owner: Core, readers: [Core]) -> Size? {
+  var level = try hierarchy.boundary(owner, core)
+  for reader in readers { level = max(level, try hierarchy.boundary(reader, core)) }
+  level
+}
+
+// Returns the level of the farthest copy, or none if no other core has one.
+fn farthest(hierarchy: Hierarchy, core: Core, owner: Core, readers: [Core]) -> Size? {
+  var level = hierarchy.boundary(owner, core)
+  for reader in readers {
+    if hierarchy.boundary(reader, core) is some(other) { level = min(other, level else other) }
+  }
+
+  level
+}
+
+// The cores that have a copy of the line after these touches, oldest first.
+spec fn copies_of(touches: [Touch], line: Line) -> [Core] {
+  last = touches.last() else return []
+  before = copies_of(touches[..touches.size - 1], line)
+  if last.line != line { return before }
+  if last.is_write { return [last.core] }
+  if before.has(last.core) { before } else { before + [last.core] }
 }
 
 // The level whose boundary a line crosses when `touch` follows `earlier`, if it moves at all.
+// Levels count from the outside in, so the farthest copy's is the least.
 spec fn crossing(hierarchy: Hierarchy, earlier: [Touch], touch: Touch) -> Size? {
-  owner = last_to_touch(earlier, touch.line) else return none
-  hierarchy.boundary(owner, touch.core)
+  copies = copies_of(earlier, touch.line)
+  levels = copies.filter_map(other => hierarchy.boundary(other, touch.core))
+  if touch.is_write { levels.min() } else if copies.has(touch.core) { none } else { levels.max() }
 }
 
 spec fn moves_across(hierarchy: Hierarchy, touches: [Touch], level: Int) -> Int {

@@ -75,7 +75,10 @@ pub fn Journal.add_turn(edit self, request: Request, began_ns: Int) -> Int {
   claim @turns == old @turns + [Turn { request, began_ns, transfer_ns: result }]
 
   cost_before = @caches.cost_ns
-  for line in draw_lines(@regions, edit @rng) { @caches.touch(request.core, line) }
+  for line in draw_lines(@regions, edit @rng) {
+    @caches.touch(Touch { line, core: request.core, is_write: true })
+  }
+
   transfer_ns = @caches.cost_ns - cost_before
   @turns.push(Turn { request, began_ns, transfer_ns })
   transfer_ns
