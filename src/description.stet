@@ -18,23 +18,50 @@ pub data Level is Json { name: Text, count: CoreCount, transfer_ns: Nanos }
 pub data Region is Json { lines: LineCount, touched: LineCount }
   where touched <= lines, "can't touch more lines than it has"
 
+const name_chars = ascii_set_where(c => c is 'a'..='z' | 'A'..='Z' | '0'..='9' | '-' | '_')
+
+pub type KindName = Text
+  where not it.is_empty() and it.bytes.all(byte => name_chars.has(byte)),
+    "must be ASCII letters, digits, - or _"
+
+// A kind of thread as the file gives it, with just the values that replace the workload's.
+pub data KindEntry is Json {
+  name: KindName,
+  cores: List<Core>,
+  hold_ns: Nanos? = none,
+  think_ns: Nanos? = none,
+  patience_ns: PositiveNanos? = none,
+}
+
 pub data Workload is Json {
   turns: Turns,  // for all threads together
   hold_ns: Nanos,  // the length of a turn, apart from transfers
   think_ns: Nanos,  // the mean time between a turn or a timeout and the thread's next attempt
   patience_ns: PositiveNanos? = none,  // how long an attempt waits before it times out
   data: List<Region>,
-  cores: List<Core>? = none,  // the cores that run a thread, if not all of them
+  cores: List<Core>? = none,       // the cores that run a thread, if not all of them
+  kinds: List<KindEntry>? = none,  // in place of `cores`
   seed: Int = 1,
 }
 
 data File is Json { machine: List<Level>, workload: Workload }
 
-// `cores` has the core of each thread.
+// A kind of thread, with the workload's values filled in.
+pub data Kind {
+  name: Text,
+  cores: List<Core>,
+  hold_ns: Nanos,
+  think_ns: Nanos,
+  patience_ns: PositiveNanos?,
+}
+
+// `cores` has the core of each thread. If the workload lists no kinds, they're all of one kind,
+// whose name is empty.
 pub type Description {
   pub readonly levels: List<Level>,
   pub readonly hierarchy: Hierarchy,
   pub readonly workload: Workload,
+  pub readonly kinds: List<Kind>,
   pub readonly cores: List<Core>,
 } where levels.size == hierarchy.spans.size
   // The hierarchy has the shape that the levels describe.
@@ -45,9 +72,13 @@ pub type Description {
 
   // The cost and the clock fit, even if each turn follows the longest pause and moves every line.
   claim every level in @levels {
-    @workload.turns * (2 * @workload.think_ns + @workload.hold_ns)
-        + @workload.turns * @workload.data.sum(region => region.touched) * level.transfer_ns
-      <= Int.max_value()
+    every pausing in @kinds {
+      every holding in @kinds {
+        @workload.turns * (2 * pausing.think_ns + holding.hold_ns)
+            + @workload.turns * @workload.data.sum(region => region.touched) * level.transfer_ns
+          <= Int.max_value()
+      }
+    }
   }
 
 pub data Invalid { reason: Text }
@@ -63,7 +94,9 @@ pub fn parse(source: [u8]) -> Description {
   hierarchy = Hierarchy.of(file.machine.map(level => level.count))
     else fail Invalid { reason: "the machine must have a level, and at most {max_cores} cores" }
 
-  cores = file.workload.cores else List<Core>.filled_by(hierarchy.core_count, core => core)
+  check_kind_entries(file.workload)
+  kinds = kinds_of(file.workload, hierarchy.core_count)
+  cores = kinds.flat_map(kind => kind.cores)
   if cores.is_empty() { fail Invalid { reason: "the workload lists no cores" } }
   for core in cores {
     if core >= hierarchy.core_count { fail Invalid { reason: "the machine has no core {core}" } }
@@ -76,7 +109,48 @@ pub fn parse(source: [u8]) -> Description {
     fail Invalid { reason: "the workload writes more than {max_writes.with_commas()} lines in all" }
   }
 
-  Description { levels: file.machine, hierarchy, workload: file.workload, cores }
+  Description { levels: file.machine, hierarchy, workload: file.workload, kinds, cores }
 }
+
+fn check_kind_entries(workload: Workload) {
+  entries = workload.kinds else return
+  if workload.cores is not none {
+    fail Invalid { reason: "the workload has both cores and kinds" }
+  }
+
+  if entries.is_empty() { fail Invalid { reason: "the workload lists no kinds" } }
+  var names = Set<Text>()
+  for entry in entries {
+    if entry.cores.is_empty() { fail Invalid { reason: "kind {entry.name} lists no cores" } }
+    if names.has(entry.name) { fail Invalid { reason: "two kinds are named {entry.name}" } }
+    names.add(entry.name)
+  }
+}
+
+fn kinds_of(workload: Workload, core_count: CoreCount) -> List<Kind> {
+  usual = Kind {
+    name: "",
+    cores: workload.cores else List<Core>.filled_by(core_count, core => core),
+    hold_ns: workload.hold_ns,
+    think_ns: workload.think_ns,
+    patience_ns: workload.patience_ns,
+  }
+
+  entries = workload.kinds else return [usual]
+  entries.map(entry => Kind {
+    name: entry.name,
+    cores: entry.cores,
+    hold_ns: entry.hold_ns else usual.hold_ns,
+    think_ns: entry.think_ns else usual.think_ns,
+    patience_ns: entry.patience_ns else usual.patience_ns,
+  })
+}
+
+// Returns the position of the kind whose thread runs on the core.
+pub fn find_kind(kinds: [Kind], core: Core) -> Size {
+  kinds.find_where(kind => kind.cores.has(core)) else panic("each thread has a kind")
+}
+
+pub fn Description.kind_of(self, core: Core) -> read Kind { @kinds[find_kind(@kinds, core)] }
 
 pub fn Description.group_levels(self) -> [Level] { @levels[..@levels.size - 1] }

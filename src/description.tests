@@ -41,3 +41,52 @@ test "a workload may write exactly 2^32 lines" {
   expect parse(source.replace(`"touched": 6`, `"touched": 65535`)).workload.turns == 65536
   expect parse(source.replace(`"touched": 6`, `"touched": 65536`)) fails Invalid { .. }
 }
+
+fn with_kinds(kinds: Str) -> Description {
+  example_with(`"turns"`, `"patience_ns": 900, "kinds": [` + kinds + `], "turns"`)
+}
+
+test "only the kinds' cores run threads, with the workload's times unless they have their own" {
+  description = with_kinds(
+    `{"name": "aZ-0_9", "cores": [9, 2]},`
+      + `{"name": "b", "cores": [31], "hold_ns": 0, "think_ns": 1, "patience_ns": 2}`
+  )
+
+  expect description.cores == [9, 2, 31]
+  (usual, own) = (description.kind_of(2), description.kind_of(31))
+  expect usual.name == "aZ-0_9" and own.name == "b"
+  expect usual.hold_ns == 100 and usual.think_ns == 200 and usual.patience_ns == 900
+  expect own.hold_ns == 0 and own.think_ns == 1 and own.patience_ns == 2
+}
+
+// Tries a second kind with these fields, after one named "a" on core 0.
+fn kind_refusal(fields: Str) -> Text {
+  _ = with_kinds(`{"name": "a", "cores": [0]}, {` + fields + `}`) catch e {
+    return e.reason.replace("workload.kinds[1].", "")
+  }
+
+  "accepted"
+}
+
+test kind_refusal {
+  `"name": "A", "cores": [1]`                   => "accepted"
+  `"name": "a", "cores": [1]`                   => "two kinds are named a"
+  `"name": "", "cores": [1]`                    => `"name": must be ASCII letters, digits, - or _`
+  `"name": "b,c", "cores": [1]`                 => `"name": must be ASCII letters, digits, - or _`
+  `"name": "é", "cores": [1]`                   => `"name": must be ASCII letters, digits, - or _`
+  `"cores": [1]`                                => `"name": is needed`
+  `"name": "b"`                                 => `"cores": is needed`
+  `"name": "b", "cores": []`                    => "kind b lists no cores"
+  `"name": "b", "cores": [0]`                   => "the workload lists core 0 twice"
+  `"name": "b", "cores": [1, 1]`                => "the workload lists core 1 twice"
+  `"name": "b", "cores": [32]`                  => "the machine has no core 32"
+  `"name": "b", "cores": [1], "hold_ns": -1`    => `"hold_ns": must be 0 to 1000000000`
+  `"name": "b", "cores": [1], "think_ns": -1`   => `"think_ns": must be 0 to 1000000000`
+  `"name": "b", "cores": [1], "patience_ns": 0` => `"patience_ns": must be 1 to 1000000000`
+}
+
+test "a list of kinds isn't empty, and takes the place of cores" {
+  expect refusal(`"turns"`, `"kinds": [], "turns"`) == "the workload lists no kinds"
+  expect refusal(`"turns"`, `"cores": [0], "kinds": [{"name": "a", "cores": [0]}], "turns"`)
+    == "the workload has both cores and kinds"
+}

@@ -2,6 +2,7 @@
 import server/scenarios { CommandResult, read_file, run_command }
 
 const small: [u8] = embed "../examples/small.json"
+const with_kinds: [u8] = embed "../examples/kinds.json"
 
 // Two threads that never pause, so they alternate, and every turn but the first moves three lines.
 const duet = """
@@ -209,6 +210,15 @@ test "stress gives each thread its turns" with scenarios {
     result = run_command("stress small.json --limits 3,2 --active 1 --turns 5")
     expect result.exit_code == 0
     expect result.stdout.starts_with("threads      6\nturns        30\n")
+  })
+}
+
+test "stress runs threads on only the kinds' cores" with scenarios {
+  with_tool(() => {
+    scenarios.write_file("kinds.json", with_kinds.replace("1, 2, 3, 5, 6", "2"))
+    result = run_command("stress kinds.json --limits 2 --turns 5")
+    expect result.exit_code == 0
+    expect result.stdout.starts_with("threads      4\nturns        20\n")
   })
 }
 

@@ -29,7 +29,7 @@ pub fn of_trial(description: Description, trial: Trial) -> Text {
   p99 = waits.at(99).with_commas()
   longest = waits.at(100).with_commas()
   last = journal.turns.last() else panic("a trial has a turn")
-  elapsed_ns = last.began_ns + last.transfer_ns + description.workload.hold_ns
+  elapsed_ns = last.began_ns + last.transfer_ns + description.kind_of(last.request.core).hold_ns
 
   var rows: List<List<Text>> = [["moved to another", "lines", "ns each", "cost ns"]]
   for index, level in description.levels {

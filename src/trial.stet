@@ -1,7 +1,7 @@
 // Runs the workload once, with a real thread for each core, on the simulated machine's time.
 import cores
 import random
-import ./description { Description, Workload }
+import ./description { Description, Kind, Workload }
 import ./hierarchy { Core, max_cores }
 import ./journal { Journal, Request, Turn }
 import ./lock { Baton, Lock, Queues }
@@ -52,7 +52,7 @@ pub fn run(description: Description, policy: Policy) -> Trial {
   var queues = lock.new_queues(policy.sidelining)
   var ledger = Ledger { requests_left: workload.turns, journal: Journal.new(description) }
   with Queues = edit queues, Books = edit ledger, Referee = watch, Pacer = timeline {
-    cores.each(description.cores.size, thread => work(lock, workload, description.cores[thread]))
+    cores.each(description.cores.size, thread => work(lock, description, description.cores[thread]))
   }
 
   Trial { policy, journal: take ledger.journal }
@@ -63,7 +63,7 @@ fn generator(workload: Workload, stream: Size) -> random.Rng {
   random.new(i128(workload.seed) * (max_cores + 1) + stream)
 }
 
-fn work(lock: Lock, workload: Workload, core: Core) {
+fn work(lock: Lock, description: Description, core: Core) {
   // The referee hears of each turn before it's recorded, and of its end before the release.
   claim before Books.add_turn(_, _) {
     Referee.begin_turn(core).calls.size == Books.add_turn.calls.size + 1
@@ -74,15 +74,16 @@ fn work(lock: Lock, workload: Workload, core: Core) {
   // A turn is recorded under the core that took it.
   claim before Books.add_turn(request, _) { request.core == core }
 
-  var rng = generator(workload, core + 1)
+  kind = description.kind_of(core)
+  var rng = generator(description.workload, core + 1)
   loop {
-    think(workload, core, edit rng)
+    think(kind, core, edit rng)
     if not Books.take_request() { break }
 
-    (baton, request) = acquire(lock, workload, core, edit rng)
+    (baton, request) = acquire(lock, kind, core, edit rng)
     Referee.begin_turn(core)
     transfer_ns = Books.add_turn(request, Pacer.now())
-    pacer.sleep(core, workload.hold_ns + transfer_ns)
+    pacer.sleep(core, kind.hold_ns + transfer_ns)
     Referee.end_turn()
     if lock.release(core, baton) is some(successor) { Pacer.rouse(successor) }
   }
@@ -90,7 +91,7 @@ fn work(lock: Lock, workload: Workload, core: Core) {
   Pacer.retire(core)
 }
 
-fn acquire(lock: Lock, workload: Workload, core: Core, edit rng: random.Rng) -> (Baton, Request) {
+fn acquire(lock: Lock, kind: Kind, core: Core, edit rng: random.Rng) -> (Baton, Request) {
   // The referee knows of a wait for as long as it lasts.
   claim before Lock.is_offered(_, _) {
     Referee.begin_wait(core).calls.size == Referee.end_wait.calls.size + 1
@@ -102,7 +103,7 @@ fn acquire(lock: Lock, workload: Workload, core: Core, edit rng: random.Rng) -> 
     queued_ns = Pacer.now()
     if lock.join(core) is some(successor) { Pacer.rouse(successor) }
     Referee.begin_wait(core)
-    deadline = workload.patience_ns.map(patience => queued_ns + patience)
+    deadline = kind.patience_ns.map(patience => queued_ns + patience)
     pacer.wait_until(core, deadline, () => lock.is_offered(core))
     Referee.end_wait(core)
     if lock.stop_waiting(core) is some(baton) {
@@ -110,10 +111,10 @@ fn acquire(lock: Lock, workload: Workload, core: Core, edit rng: random.Rng) -> 
     }
 
     timeouts += 1
-    think(workload, core, edit rng)
+    think(kind, core, edit rng)
   }
 }
 
-fn think(workload: Workload, core: Core, edit rng: random.Rng) {
-  pacer.pause(core, rng.below(2 * workload.think_ns + 1))
+fn think(kind: Kind, core: Core, edit rng: random.Rng) {
+  pacer.pause(core, rng.below(2 * kind.think_ns + 1))
 }

@@ -1,5 +1,5 @@
 import json
-import ./description { Level, Region }
+import ./description { KindEntry, Level, Region }
 import ./hierarchy { CoreCount }
 import ./wait_list { Sidelining }
 
@@ -209,7 +209,7 @@ test "a passive waiter whose patience runs out as a turn ends is still rotated i
 type Doing = pausing(until: Int) | waiting(deadline: Int) | holding(until: Int) | finished
 
 // `request` is none between a thread's turn and its asking for the next.
-data ModelThread { rng: random.Rng, doing: Doing = :finished, request: Request? = none }
+data ModelThread { kind: Kind, rng: random.Rng, doing: Doing = :finished, request: Request? = none }
 
 // Plays a trial out with no threads and no pacer, by the order that NOTES.md gives for a
 // nanosecond. It draws from the same seeds. Every core has a thread, and every attempt a deadline.
@@ -230,7 +230,10 @@ fn model_turns(machine: Description, policy: Policy) -> List<Turn> {
     workload,
     lock: policy.new_lock(machine.hierarchy),
     journal: Journal.new(machine),
-    threads: machine.cores.map(core => ModelThread { rng: generator(workload, core + 1) }),
+    threads: machine.cores.map(core => ModelThread {
+      kind: machine.kind_of(core),
+      rng: generator(workload, core + 1),
+    }),
     rng: generator(workload, 0),
   }
 
@@ -258,7 +261,7 @@ fn Model.cores_that_are(self, doing: Doing) -> List<Core> {
 
 fn Model.pause(edit self, core: Core) {
   edit thread = @threads[core]
-  thread.doing = :pausing(@now + thread.rng.below(2 * @workload.think_ns + 1))
+  thread.doing = :pausing(@now + thread.rng.below(2 * thread.kind.think_ns + 1))
 }
 
 fn Model.join_all(edit self) {
@@ -271,7 +274,7 @@ fn Model.join_all(edit self) {
     if edit @threads[core].request is some(request) {
       request.queued_ns = @now
       @threads[core].doing =
-        :waiting(@now + (@workload.patience_ns else panic("it has a patience")))
+        :waiting(@now + (@threads[core].kind.patience_ns else panic("it has a patience")))
       if @lock.join(core) is some(successor) { @begin_turn(successor) }
     } else {
       @threads[core].doing = :finished
@@ -290,7 +293,7 @@ fn Model.begin_turn(edit self, core: Core) {
   @baton = @lock.stop_waiting(core)
   request = @threads[core].request.take() else panic("a waiter has asked")
   transfer_ns = @journal.add_turn(request, @now)
-  @threads[core].doing = :holding(@now + @workload.hold_ns + transfer_ns)
+  @threads[core].doing = :holding(@now + @threads[core].kind.hold_ns + transfer_ns)
 }
 
 // Returns whether a turn was due to end.
@@ -321,4 +324,45 @@ test "threads settle their ties in the order that a plain model does" (
   policy = policy_of(limit, active)
   expect simulate(only: [], () => run(machine, policy)).journal.turns
     == model_turns(machine, policy)
+}
+
+data OwnTimes { hold_ns: Brief?, think_ns: Brief?, patience_ns: Patience? }
+
+fn OwnTimes.entry(self, name: Str, cores: [Core]) -> KindEntry {
+  KindEntry { name, cores, hold_ns: @hold_ns, think_ns: @think_ns, patience_ns: @patience_ns }
+}
+
+test "each kind keeps to its own times, as in the plain model" (
+  first: OwnTimes,
+  second: OwnTimes,
+  limit: Few?,
+  active: Few?,
+  seed: Int,
+) {
+  kinds: List<KindEntry> = [first.entry("a", [0]), second.entry("b", [1, 2, 3])]
+  workload = Workload {
+    turns: 20,
+    hold_ns: 3,
+    think_ns: 3,
+    patience_ns: 9,
+    data: [often_new],
+    kinds,
+    seed,
+  }
+
+  machine = describe([2, 2], workload, farthest_ns: 2)
+  policy = policy_of(limit, active)
+  expect simulate(only: [], () => run(machine, policy)).journal.turns
+    == model_turns(machine, policy)
+}
+
+test "kinds that replace nothing give the record that their cores give" {
+  kinds = `"kinds": [{"name": "a", "cores": [9, 1]}, {"name": "b", "cores": [6, 0, 3, 2]}]`
+  source = each(copy small, small.replace(`"think_ns": 20`, `"think_ns": 0`))
+  policy = each(Policy {}, Policy { limits: [4, 2] })
+  by_cores = run(description.parse(source), policy).journal
+  machine = description.parse(source.replace(`"cores": [0, 1, 2, 3, 6, 9]`, kinds))
+  by_kinds = run(machine, policy).journal
+  expect machine.kinds.size == 2
+  expect by_kinds.turns == by_cores.turns and by_kinds.caches.touches == by_cores.caches.touches
 }
