@@ -3,12 +3,13 @@ import json { Json }
 import ./hierarchy { Core, CoreCount, Hierarchy, cores_in, max_cores }
 
 // This limit and the ranges below keep the simulated clock and the total cost within an Int.
-const max_writes = 1 << 32
+const max_touches = 1 << 32
 
 pub type Nanos = Int where 0 <= it <= 1_000_000_000
 pub type PositiveNanos = Int where 1 <= it <= 1_000_000_000
 pub type Turns = Int where 1 <= it <= 100_000_000
 pub type LineCount = Int where 1 <= it <= 1 << 32
+pub type TouchCount = Int where 0 <= it <= max_touches
 
 // There are `count` of these in each unit of the level above, and it takes `transfer_ns` to move a
 // cache line from one of them to another.
@@ -17,6 +18,9 @@ pub data Level is Json { name: Text, count: CoreCount, transfer_ns: Nanos }
 // Some of the protected data. Each turn writes `touched` consecutive lines, from a random one.
 pub data Region is Json { lines: LineCount, touched: LineCount }
   where touched <= lines, "can't touch more lines than it has"
+
+// A turn's work in one region: it reads some consecutive lines, and writes those that follow.
+pub data Access is Json { read: TouchCount = 0, write: TouchCount = 0 }
 
 const name_chars = ascii_set_where(c => c is 'a'..='z' | 'A'..='Z' | '0'..='9' | '-' | '_')
 
@@ -31,6 +35,7 @@ pub data KindEntry is Json {
   hold_ns: Nanos? = none,
   think_ns: Nanos? = none,
   patience_ns: PositiveNanos? = none,
+  data: List<Access>? = none,  // one for each region
 }
 
 pub data Workload is Json {
@@ -53,6 +58,7 @@ pub data Kind {
   hold_ns: Nanos,
   think_ns: Nanos,
   patience_ns: PositiveNanos?,
+  data: List<Access>,
 }
 
 // `cores` has the core of each thread. If the workload lists no kinds, they're all of one kind,
@@ -75,7 +81,8 @@ pub type Description {
     every pausing in @kinds {
       every holding in @kinds {
         @workload.turns * (2 * pausing.think_ns + holding.hold_ns)
-            + @workload.turns * @workload.data.sum(region => region.touched) * level.transfer_ns
+            + @workload.turns * holding.data.sum(access => access.read + access.write)
+              * level.transfer_ns
           <= Int.max_value()
       }
     }
@@ -105,9 +112,7 @@ pub fn parse(source: [u8]) -> Description {
     }
   }
 
-  if file.workload.data.sum(region => region.touched) > max_writes / file.workload.turns {
-    fail Invalid { reason: "the workload writes more than {max_writes.with_commas()} lines in all" }
-  }
+  for kind in kinds { check_data(kind, file.workload) }
 
   Description { levels: file.machine, hierarchy, workload: file.workload, kinds, cores }
 }
@@ -134,6 +139,7 @@ fn kinds_of(workload: Workload, core_count: CoreCount) -> List<Kind> {
     hold_ns: workload.hold_ns,
     think_ns: workload.think_ns,
     patience_ns: workload.patience_ns,
+    data: workload.data.map(region => Access { write: region.touched }),
   }
 
   entries = workload.kinds else return [usual]
@@ -143,13 +149,38 @@ fn kinds_of(workload: Workload, core_count: CoreCount) -> List<Kind> {
     hold_ns: entry.hold_ns else usual.hold_ns,
     think_ns: entry.think_ns else usual.think_ns,
     patience_ns: entry.patience_ns else usual.patience_ns,
+    data: entry.data else usual.data,
   })
+}
+
+fn check_data(kind: Kind, workload: Workload) {
+  if kind.data.size != workload.data.size {
+    fail Invalid { reason: "kind {kind.name} needs one item of data for each region" }
+  }
+
+  for index, access in kind.data {
+    if access.read + access.write > workload.data[index].lines {
+      fail Invalid { reason: "kind {kind.name} touches more lines than data[{index}] has" }
+    }
+  }
+
+  if kind.data.sum(access => access.read + access.write) > max_touches / workload.turns {
+    who = if workload.kinds is none {
+      "the workload writes"
+    } else {
+      "kind {kind.name} could touch"
+    }
+
+    fail Invalid { reason: "{who} more than {max_touches.with_commas()} lines in all" }
+  }
 }
 
 // Returns the position of the kind whose thread runs on the core.
 pub fn find_kind(kinds: [Kind], core: Core) -> Size {
   kinds.find_where(kind => kind.cores.has(core)) else panic("each thread has a kind")
 }
+
+pub fn Description.lists_kinds(self) -> Bool { @workload.kinds is not none }
 
 pub fn Description.kind_of(self, core: Core) -> read Kind { @kinds[find_kind(@kinds, core)] }
 

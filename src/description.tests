@@ -90,3 +90,28 @@ test "a list of kinds isn't empty, and takes the place of cores" {
   expect refusal(`"turns"`, `"cores": [0], "kinds": [{"name": "a", "cores": [0]}], "turns"`)
     == "the workload has both cores and kinds"
 }
+
+fn data_refusal(items: Str) -> Text { kind_refusal(`"name": "b", "cores": [1], "data": ` + items) }
+
+test data_refusal {
+  `[{}, {"read": 9, "write": 7}]` => "accepted"
+  `[{}, {"read": 9, "write": 8}]` => "kind b touches more lines than data[1] has"
+  `[{"read": 2}, {}]`             => "kind b touches more lines than data[0] has"
+  `[]`                            => "kind b needs one item of data for each region"
+  `[{}]`                          => "kind b needs one item of data for each region"
+  `[{}, {}, {}]`                  => "kind b needs one item of data for each region"
+  `[{"write": -1}, {}]`           => `"data[0].write": must be 0 to 4294967296`
+  `[{"touched": 1}, {}]`          => `"data[0]": line 8: the name at column 102 isn't allowed here`
+}
+
+test "each kind may read and write exactly 2^32 lines, as if it took every turn" {
+  // No kind goes by `touched`, which is over the cap.
+  kinds = `"kinds": [{"name": "a", "cores": [0], "data": [{}, {"write": 65536}]},`
+    + `{"name": "b", "cores": [1], "data": [{"write": 1}, {"read": 65535}]}], "turns": 65536`
+  source =
+    example.replace(`"turns": 10000`, kinds).replace(`16, "touched": 6`, `70000, "touched": 70000`)
+  expect parse(source).kinds.size == 2
+  expect parse(source.replace("65535", "65536")) fails Invalid {
+    reason: "kind b could touch more than 4,294,967,296 lines in all",
+  }
+}

@@ -1,7 +1,7 @@
-// The record of a trial: who had each turn, how long they waited, and which lines they wrote.
+// The record of a trial: who had each turn, how long they waited, and which lines they touched.
 import random
 import ./caches { Caches, Line, Touch, cost_of }
-import ./description { Description, Region }
+import ./description { Access, Description, Kind, Region, find_kind }
 import ./hierarchy { Core }
 
 // A thread's wish for one turn. It first asked at `asked_ns`, and joined the queue for the last
@@ -13,35 +13,43 @@ pub data Turn { request: Request, began_ns: Int, transfer_ns: Int }
 // A timeout doesn't restart the wait, so giving up often can't make a setting look fair.
 pub fn Turn.wait_ns(self) -> Int { @began_ns - @request.asked_ns }
 
-// Lines are drawn here and not by the threads, so every trial's nth turn writes the same ones.
+// Lines are drawn here and not by the threads, so every trial's nth turn has the same starts.
+// The touches of turn n lie between `edges[n]` and `edges[n + 1]`.
 pub type Journal {
   pub readonly caches: Caches,
   pub readonly turns: List<Turn>,
   pub readonly regions: List<Region>,
+  pub readonly kinds: List<Kind>,
+  pub readonly edges: List<Size> = [0],
   rng: random.Rng,
 }
   claim @turns.sum(turn => turn.transfer_ns) == @caches.cost_ns
 
   // Each touch belongs to one turn, and is recorded under that turn's core. A turn costs what its
   // touches add to the order before it.
-  claim @caches.touches.size == touches_before(@regions, @turns.size)
+  claim @edges.size == @turns.size + 1
+    and @edges[0] == 0
+    and @edges[@turns.size] == @caches.touches.size
   claim every index, turn in @turns {
-    is_record_of(
-      turn,
-      @caches,
-      touches_before(@regions, index),
-      touches_before(@regions, index + 1),
-    )
+    is_record_of(turn, @caches, @edges[index], @edges[index + 1])
+  }
+
+  // A turn has as many reads and writes as its kind's data says.
+  claim every index, turn in @turns {
+    is_work_of(@kinds, turn.request.core, @caches.touches[@edges[index]..@edges[index + 1]])
   }
 
   claim every method {
     @caches.hierarchy == old @caches.hierarchy
       and @caches.transfer_ns == old @caches.transfer_ns
       and @regions == old @regions
+      and @kinds == old @kinds
   }
 
-spec fn touches_before(regions: [Region], turn: Int) -> Int {
-  turn * regions.sum(region => region.touched)
+spec fn is_work_of(kinds: [Kind], core: Core, touches: [Touch]) -> Bool {
+  kinds.first_where(kind => kind.cores.has(core)) is some(own)
+    and touches.count(touch => not touch.is_write) == own.data.sum(access => access.read)
+    and touches.count(touch => touch.is_write) == own.data.sum(access => access.write)
 }
 
 spec fn is_record_of(turn: Turn, caches: Caches, start: Int, end: Int) -> Bool {
@@ -52,11 +60,12 @@ spec fn is_record_of(turn: Turn, caches: Caches, start: Int, end: Int) -> Bool {
         - cost_of(caches.hierarchy, caches.transfer_ns, caches.touches[..start])
 }
 
-// Whether the journal goes by the description's hierarchy, prices and data.
+// Whether the journal goes by the description's hierarchy, prices, data and kinds.
 pub spec fn Journal.is_for(self, description: Description) -> Bool {
   @caches.hierarchy == description.hierarchy
     and @caches.transfer_ns == description.levels.map(level => level.transfer_ns)
     and @regions == description.workload.data
+    and @kinds == description.kinds
 }
 
 pub fn Journal.new(description: Description) -> Journal {
@@ -66,46 +75,62 @@ pub fn Journal.new(description: Description) -> Journal {
     caches: Caches.new(description.hierarchy, description.levels.map(level => level.transfer_ns)),
     turns: [],
     regions: description.workload.data,
+    kinds: description.kinds,
     rng: random.new(description.workload.seed),
   }
 }
 
-// Records a turn and its writes, and returns how long its lines take to arrive, one after another.
+// Records a turn and its touches, and returns how long its lines take to arrive, one after another.
 pub fn Journal.add_turn(edit self, request: Request, began_ns: Int) -> Int {
   claim @turns == old @turns + [Turn { request, began_ns, transfer_ns: result }]
 
   cost_before = @caches.cost_ns
-  for line in draw_lines(@regions, edit @rng) {
-    @caches.touch(Touch { line, core: request.core, is_write: true })
-  }
-
+  kind = @kinds[find_kind(@kinds, request.core)]
+  for touch in draw_touches(request.core, @regions, kind.data, edit @rng) { @caches.touch(touch) }
+  @edges.push(@caches.touches.size)
   transfer_ns = @caches.cost_ns - cost_before
   @turns.push(Turn { request, began_ns, transfer_ns })
   transfer_ns
 }
 
-// Regions lie one after another, and a run of lines wraps around at the end of its region.
-fn draw_lines(regions: [Region], edit rng: random.Rng) -> List<Line> {
-  claim result.size == regions.sum(region => region.touched)
+// Regions lie one after another, and a run of lines wraps around at the end of its region. A start
+// is drawn even for a region that isn't touched, so that later turns' don't depend on this one's
+// kind.
+fn draw_touches(
+  core: Core,
+  regions: [Region],
+  accesses: [Access],
+  edit rng: random.Rng,
+) -> List<Touch> {
+  require accesses.size == regions.size
+  claim every touch in result { touch.core == core }
+  claim result.count(touch => not touch.is_write) == accesses.sum(access => access.read)
+  claim result.count(touch => touch.is_write) == accesses.sum(access => access.write)
 
-  var lines = List<Line>(), base = 0
-  for region in regions {
-    first = rng.below(region.lines)
-    for offset in 0..region.touched { lines.push(base + (first + offset) % region.lines) }
-    base += region.lines
+  var touches = List<Touch>(), base = 0
+  for index, access in accesses {
+    lines = regions[index].lines
+    first = rng.below(lines)
+    for offset in 0..access.read + access.write {
+      touches.push(Touch {
+        line: base + (first + offset) % lines,
+        core,
+        is_write: offset >= access.read,
+      })
+    }
+
+    base += lines
   }
 
-  lines
+  touches
 }
 
 pub fn Journal.touches_of(self, turn: Size) -> [Touch] {
   require turn < @turns.size
-  claim result
-    == @caches.touches[touches_before(@regions, turn)..touches_before(@regions, turn + 1)]
+  claim result == @caches.touches[@edges[turn]..@edges[turn + 1]]
   claim every touch in result { touch.core == @turns[turn].request.core }
 
-  per_turn = @regions.sum(region => region.touched)
-  @caches.touches[turn * per_turn..(turn + 1) * per_turn]
+  @caches.touches[@edges[turn]..@edges[turn + 1]]
 }
 
 pub fn Journal.timeouts(self) -> Int { @turns.sum(turn => turn.request.timeouts) }

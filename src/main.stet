@@ -42,7 +42,7 @@ fn run_once(file: Path, flags: Run) {
 
   outcome = trial.run(description, policy)
   print(report.of_trial(description, outcome))
-  save_trace(trace_file, outcome)
+  save_trace(trace_file, description, outcome)
 }
 
 fn run_search(file: Path, flags: Tune) {
@@ -56,7 +56,7 @@ fn run_search(file: Path, flags: Tune) {
   }
 
   print(report.of_search(description, search))
-  save_trace(trace_file, search.best else fail Failure.target_missed)
+  save_trace(trace_file, description, search.best else fail Failure.target_missed)
 }
 
 fn run_stress(file: Path, flags: Stress) {
@@ -91,9 +91,9 @@ fn check_distinct(file: Path, trace_file: Path?) {
   }
 }
 
-fn save_trace(trace_file: Path?, outcome: Trial) {
+fn save_trace(trace_file: Path?, description: Description, outcome: Trial) {
   path = trace_file else return
-  io.save_or_print(path, add => report.write_trace(outcome.journal, add)) catch e {
+  io.save_or_print(path, add => report.write_trace(description, outcome.journal, add)) catch e {
     fail Failure.lost_output("the trace wasn't saved: {e}")
   }
 }

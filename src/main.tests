@@ -261,3 +261,59 @@ test "bad input is refused with its reason" with scenarios {
     expect result.exit_code == 2 and result.stderr.contains("must be numbers from 1 up")
   })
 }
+
+// Two sockets of `width` cores, whose threads never pause and usually hold the lock for 100 ns.
+// `regions` has the size of each, and a turn usually writes all of it.
+fn write_kinds(
+  turns: Int,
+  regions: [Int],
+  kinds: [Str],
+  transfer_ns: (Int, Int) = (100, 10),
+  width: Int = 2,
+) {
+  data = regions.map(lines => "\{ \"lines\": {lines}, \"touched\": {lines} }")
+  source = """
+    \{
+      "machine": [
+        \{ "name": "socket", "count": 2, "transfer_ns": {transfer_ns.0} },
+        \{ "name": "core", "count": {width}, "transfer_ns": {transfer_ns.1} }
+      ],
+      "workload": \{
+        "turns": {turns}, "hold_ns": 100, "think_ns": 0,
+        "data": [{data.join(", ")}], "kinds": [{kinds.join(", ")}]
+      }
+    }
+    """
+
+  scenarios.write_file("kinds.json", source)
+}
+
+const writer_and_reader: List<Str> = [
+  `{"name": "writer", "cores": [0], "hold_ns": 300, "data": [{"write": 1}, {"read": 2}]}`,
+  `{"name": "reader", "cores": [2], "patience_ns": 200, "data": [{"read": 1}, {"read": 2}]}`,
+]
+
+test "with kinds, a trace has the lines written, the lines read and the kind" with scenarios {
+  with_tool(() => {
+    write_kinds(turns: 3, regions: [1, 2], kinds: writer_and_reader)
+    expect run_command("run kinds.json --trace order.csv").exit_code == 0
+    expect read_file("order.csv") == """
+      core,asked_ns,queued_ns,began_ns,timeouts,transfer_ns,lines,reads,kind
+      2,0,0,0,0,0,,0 2 1,reader
+      0,0,0,100,0,300,0,1 2,writer
+      2,100,500,700,2,100,,0 1 2,reader
+
+      """
+  })
+}
+
+test "kinds that share a core or overrun a region are bad input" with scenarios {
+  with_tool(() => {
+    write_kinds(10, [1], [`{"name": "a", "cores": [0, 3]}`, `{"name": "b", "cores": [3]}`])
+    expect run_command("run kinds.json") == refused("kinds.json: the workload lists core 3 twice")
+
+    write_kinds(10, [4], [`{"name": "a", "cores": [0], "data": [{"read": 3, "write": 2}]}`])
+    expect run_command("run kinds.json")
+      == refused("kinds.json: kind a touches more lines than data[0] has")
+  })
+}

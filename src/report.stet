@@ -1,6 +1,7 @@
 // The text that the commands print.
 import io
 import unicode
+import ./caches { Touch }
 import ./description { Description }
 import ./journal { Journal }
 import ./policy { Policy }
@@ -109,12 +110,24 @@ fn flags_of(policy: Policy) -> Text {
 }
 
 // Writes the recorded order as CSV, with a row for each turn.
-pub fn write_trace(journal: Journal, add: fn([u8]) fails io.Error) {
-  add("core,asked_ns,queued_ns,began_ns,timeouts,transfer_ns,lines\n")
+pub fn write_trace(description: Description, journal: Journal, add: fn([u8]) fails io.Error) {
+  more_names = if description.lists_kinds() { ",reads,kind" } else { "" }
+  add("core,asked_ns,queued_ns,began_ns,timeouts,transfer_ns,lines{more_names}\n")
   for index, turn in journal.turns {
     request = turn.request
-    lines = journal.touches_of(index).map(touch => "{touch.line}").join(" ")
+    touches = journal.touches_of(index)
+    writes = lines_of(touches, is_write: true)
     times = "{request.asked_ns},{request.queued_ns},{turn.began_ns}"
-    add("{request.core},{times},{request.timeouts},{turn.transfer_ns},{lines}\n")
+    more = if description.lists_kinds() {
+      ",{lines_of(touches, is_write: false)},{description.kind_of(request.core).name}"
+    } else {
+      ""
+    }
+
+    add("{request.core},{times},{request.timeouts},{turn.transfer_ns},{writes}{more}\n")
   }
+}
+
+fn lines_of(touches: [Touch], is_write: Bool) -> Text {
+  touches.filter(touch => touch.is_write == is_write).map(touch => "{touch.line}").join(" ")
 }

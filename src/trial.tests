@@ -1,5 +1,5 @@
 import json
-import ./description { KindEntry, Level, Region }
+import ./description { Access, KindEntry, Level, Region }
 import ./hierarchy { CoreCount }
 import ./wait_list { Sidelining }
 
@@ -365,4 +365,23 @@ test "kinds that replace nothing give the record that their cores give" {
   by_kinds = run(machine, policy).journal
   expect machine.kinds.size == 2
   expect by_kinds.turns == by_cores.turns and by_kinds.caches.touches == by_cores.caches.touches
+}
+
+test "a turn reads and then writes from the usual start, whatever other kinds leave untouched" {
+  data: List<Region> = [Region { lines: 7, touched: 3 }]
+  usual = Workload { turns: 20, hold_ns: 1, think_ns: 0, data }
+  kinds: List<KindEntry> = [
+    KindEntry { name: "idle", cores: [0], data: [Access {}] },
+    KindEntry { name: "busy", cores: [1], data: [Access { read: 2, write: 1 }] },
+  ]
+
+  plain = run(describe([2], usual), Policy {}).journal
+  journal = run(describe([2], Workload { ..usual, kinds }), Policy {}).journal
+  expect journal.caches.touches.size == 30
+  for index, core in holders(journal) {
+    if core == 0 { continue }
+    touches = journal.touches_of(index)
+    expect touches.map(touch => touch.is_write) == [false, false, true]
+    expect touches.map(touch => touch.line) == plain.touches_of(index).map(touch => touch.line)
+  }
 }
