@@ -134,3 +134,34 @@ pub fn Journal.touches_of(self, turn: Size) -> [Touch] {
 }
 
 pub fn Journal.timeouts(self) -> Int { @turns.sum(turn => turn.request.timeouts) }
+
+pub data Tally { turns: Int = 0, timeouts: Int = 0, cost_ns: Int = 0 }
+
+// Returns an item for each kind.
+pub fn Journal.tallies(self) -> List<Tally> {
+  // Each kind is charged with its own threads' turns.
+  claim result.size == @kinds.size
+  claim every index, tally in result {
+    own = @turns.filter(
+      turn => @kinds.find_where(kind => kind.cores.has(turn.request.core)) == index
+    )
+    tally.turns == own.size
+      and tally.timeouts == own.sum(turn => turn.request.timeouts)
+      and tally.cost_ns == own.sum(turn => turn.transfer_ns)
+  }
+
+  // Nothing is left out, or counted twice.
+  claim result.sum(tally => tally.turns) == @turns.size
+  claim result.sum(tally => tally.timeouts) == @timeouts()
+  claim result.sum(tally => tally.cost_ns) == @caches.cost_ns
+
+  var tallies = List.filled(@kinds.size, Tally {})
+  for turn in @turns {
+    edit tally = tallies[find_kind(@kinds, turn.request.core)]
+    tally.turns += 1
+    tally.timeouts += turn.request.timeouts
+    tally.cost_ns += turn.transfer_ns
+  }
+
+  tallies
+}

@@ -317,3 +317,90 @@ test "kinds that share a core or overrun a region are bad input" with scenarios 
       == refused("kinds.json: kind a touches more lines than data[0] has")
   })
 }
+
+test "run reports each kind's turns, timeouts, cost and waits" with scenarios {
+  with_tool(() => {
+    write_kinds(turns: 10, regions: [1, 2], kinds: writer_and_reader)
+    stdout = """
+      setting   plain queue
+      threads   2
+      turns     10 in 3,100 ns
+      timeouts  5
+      wait ns   median 200, p99 600, longest 600
+
+      moved to another  lines  ns each  cost ns
+      socket               11      100    1,100
+      core                  0       10        0
+      total                11             1,100
+
+      kind    threads  turns  timeouts  cost ns  median ns  p99 ns  longest ns
+      writer        1      5         0      700        200     200         200
+      reader        1      5         5      400        400     600         600
+
+      """
+
+    expect run_command("run kinds.json") == CommandResult { stdout }
+  })
+}
+
+test "nearest and farthest go by the hierarchy, even if a far move is cheaper" with scenarios {
+  with_tool(() => {
+    kinds = [
+      `{"name": "writer", "cores": [1]}`,
+      `{"name": "near", "cores": [0], "data": [{"read": 1}, {}]}`,
+      `{"name": "far", "cores": [2], "data": [{"read": 1}, {}]}`,
+    ]
+
+    write_kinds(turns: 9, regions: [1, 1], kinds, transfer_ns: (10, 100))
+    stdout = """
+      setting   plain queue
+      threads   3
+      turns     9 in 1,250 ns
+      timeouts  0
+      wait ns   median 220, p99 310, longest 310
+
+      moved to another  lines  ns each  cost ns
+      socket                5       10       50
+      core                  3      100      300
+      total                 8               350
+
+      kind    threads  turns  timeouts  cost ns  median ns  p99 ns  longest ns
+      writer        1      3         0       30        310     310         310
+      near          1      3         0      300        220     220         220
+      far           1      3         0       20        310     310         310
+
+      """
+
+    expect run_command("run kinds.json") == CommandResult { stdout }
+  })
+}
+
+test "run shows no waits for a kind that had no turn" with scenarios {
+  with_tool(() => {
+    kinds = [
+      `{"name": "lookup", "cores": [0, 1, 2, 4, 5], "data": [{"read": 2}]}`,
+      `{"name": "late", "cores": [3]}`,
+    ]
+
+    write_kinds(turns: 5, regions: [2], kinds, transfer_ns: (10, 100), width: 3)
+    stdout = """
+      setting   plain queue
+      threads   6
+      turns     5 in 1,120 ns
+      timeouts  0
+      wait ns   median 400, p99 820, longest 820
+
+      moved to another  lines  ns each  cost ns
+      socket                2       10       20
+      core                  6      100      600
+      total                 8               620
+
+      kind    threads  turns  timeouts  cost ns  median ns  p99 ns  longest ns
+      lookup        5      5         0      620        400     820         820
+      late          1      0         0        0          -       -           -
+
+      """
+
+    expect run_command("run kinds.json") == CommandResult { stdout }
+  })
+}

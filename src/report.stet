@@ -25,7 +25,7 @@ pub fn of_stress(description: Description, totals: stress.Totals) -> Text {
 pub fn of_trial(description: Description, trial: Trial) -> Text {
   journal = trial.journal
   caches = journal.caches
-  waits = Waits.of(journal.turns)
+  waits = Waits.of(journal.turns, description.cores) else panic("a trial has a turn")
   median = waits.at(50).with_commas()
   p99 = waits.at(99).with_commas()
   longest = waits.at(100).with_commas()
@@ -40,15 +40,46 @@ pub fn of_trial(description: Description, trial: Trial) -> Text {
   }
 
   rows.push(["total", caches.moves.sum().with_commas(), "", caches.cost_ns.with_commas()])
-  """
+  overall = """
     setting   {flags_of(trial.policy)}
     threads   {description.cores.size}
     turns     {journal.turns.size.with_commas()} in {elapsed_ns.with_commas()} ns
     timeouts  {journal.timeouts().with_commas()}
     wait ns   median {median}, p99 {p99}, longest {longest}
 
-    {unicode.format_table(rows, [:left, :right, :right, :right])}
+    {table_of(rows)}
     """
+
+  if description.lists_kinds() { "{overall}\n{kinds_table(journal)}" } else { overall }
+}
+
+fn kinds_table(journal: Journal) -> Text {
+  var rows: List<List<Text>> = [
+    ["kind", "threads", "turns", "timeouts", "cost ns", "median ns", "p99 ns", "longest ns"],
+  ]
+  for index, tally in journal.tallies() {
+    kind = journal.kinds[index]
+    numbers = [kind.cores.size, tally.turns, tally.timeouts, tally.cost_ns]
+    waits = Waits.of(journal.turns, kind.cores)
+    percentiles: List<Percentile> = [50, 99, 100]
+    rows.push(
+      [kind.name]
+        + numbers.map(number => number.with_commas())
+        + percentiles.map(percentile => wait_cell(waits.map(own => own.at(percentile))))
+    )
+  }
+
+  table_of(rows)
+}
+
+// A kind that had no turn has no wait.
+fn wait_cell(wait_ns: Int?) -> Text { wait_ns.map(wait => wait.with_commas()) else "-" }
+
+// The first row is the heading, and the first column has names.
+fn table_of(rows: [List<Text>]) -> Text {
+  alignments =
+    List<unicode.Align>.filled_by(rows[0].size, column => if column == 0 { :left } else { :right })
+  unicode.format_table(rows, alignments)
 }
 
 // A row for each trial, and then the verdict. The first trial is the plain queue's.
@@ -61,8 +92,6 @@ pub fn of_search(description: Description, search: Search) -> Text {
     + ["cost ns", "saved", "timeouts", "{wait_name} ns", "target"]
 
   rows = [heading] + search.summaries.map(summary => summary_row(summary, plain_cost_ns))
-  alignments =
-    List<unicode.Align>.filled_by(heading.size, column => if column == 0 { :left } else { :right })
   verdict = if search.best is some(best) {
     cost_ns = best.journal.caches.cost_ns
     wait_ns = target.measure(best.journal.turns)
@@ -79,7 +108,7 @@ pub fn of_search(description: Description, search: Search) -> Text {
       """
   }
 
-  "{unicode.format_table(rows, alignments)}\n{verdict}\n"
+  "{table_of(rows)}\n{verdict}\n"
 }
 
 fn summary_row(summary: Summary, plain_cost_ns: Int) -> List<Text> {

@@ -1,4 +1,5 @@
 // Which settings to try, and which of their trials to recommend.
+import ./hierarchy { Core, max_cores }
 import ./journal { Turn }
 import ./policy { Policy }
 import ./trial { Trial }
@@ -23,7 +24,9 @@ pub fn Target.measure(self, turns: [Turn]) -> Int {
   require turns.size > 0
   claim (result <= @wait_ns) == @is_met_by(turns)
 
-  Waits.of(turns).at(@percentile)
+  waits =
+    Waits.of(turns, List<Core>.filled_by(max_cores, core => core)) else panic("there is a turn")
+  waits.at(@percentile)
 }
 
 // What's kept of each trial. `wait_ns` is its wait at the target's percentile.

@@ -1,4 +1,5 @@
 // Percentiles of a trial's waits.
+import ./hierarchy { Core }
 import ./journal { Turn }
 
 pub type Percent = Decimal(3)
@@ -11,11 +12,20 @@ pub type Waits { pub readonly sorted_ns: List<Int> } where sorted_ns.size > 0
     every earlier in 0..later { @sorted_ns[earlier] <= @sorted_ns[later] }
   }
 
-pub fn Waits.of(turns: [Turn]) -> Waits {
-  require turns.size > 0
-  claim is_permutation(result.sorted_ns, turns.map(turn => turn.began_ns - turn.request.asked_ns))
+// Returns the waits of these cores' threads, or none if they had no turn.
+pub fn Waits.of(turns: [Turn], cores: [Core]) -> Waits? {
+  spec own = turns.filter(turn => cores.has(turn.request.core))
+  claim (result is none) == own.is_empty()
+  claim if result is some(waits) {
+    is_permutation(waits.sorted_ns, own.map(turn => turn.began_ns - turn.request.asked_ns))
+  }
 
-  var sorted_ns = turns.map(turn => turn.wait_ns())
+  var sorted_ns = List<Int>()
+  for turn in turns {
+    if cores.has(turn.request.core) { sorted_ns.push(turn.wait_ns()) }
+  }
+
+  if sorted_ns.is_empty() { return none }
   sorted_ns.sort_by_int(wait => wait)
   Waits { sorted_ns }
 }
