@@ -14,7 +14,7 @@
     "kinds": [
       { "name": "update", "cores": [0, 4], "hold_ns": 300 },
       { "name": "lookup", "cores": [1, 2, 3, 5, 6], "data": [{ "write": 1 }, { "read": 6 }] },
-      { "name": "net", "cores": [7], "think_ns": 2000 }
+      { "name": "net", "cores": [7], "think_ns": 2000, "wait_ns": 10000 }
     ]
   }
 }

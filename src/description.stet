@@ -35,6 +35,7 @@ pub data KindEntry is Json {
   hold_ns: Nanos? = none,
   think_ns: Nanos? = none,
   patience_ns: PositiveNanos? = none,
+  wait_ns: Size? = none,       // in place of --wait-ns
   data: List<Access>? = none,  // one for each region
 }
 
@@ -58,6 +59,7 @@ pub data Kind {
   hold_ns: Nanos,
   think_ns: Nanos,
   patience_ns: PositiveNanos?,
+  wait_ns: Size?,
   data: List<Access>,
 }
 
@@ -139,6 +141,7 @@ fn kinds_of(workload: Workload, core_count: CoreCount) -> List<Kind> {
     hold_ns: workload.hold_ns,
     think_ns: workload.think_ns,
     patience_ns: workload.patience_ns,
+    wait_ns: none,
     data: workload.data.map(region => Access { write: region.touched }),
   }
 
@@ -149,6 +152,7 @@ fn kinds_of(workload: Workload, core_count: CoreCount) -> List<Kind> {
     hold_ns: entry.hold_ns else usual.hold_ns,
     think_ns: entry.think_ns else usual.think_ns,
     patience_ns: entry.patience_ns else usual.patience_ns,
+    wait_ns: entry.wait_ns,
     data: entry.data else usual.data,
   })
 }

@@ -83,6 +83,7 @@ test kind_refusal {
   `"name": "b", "cores": [1], "hold_ns": -1`    => `"hold_ns": must be 0 to 1000000000`
   `"name": "b", "cores": [1], "think_ns": -1`   => `"think_ns": must be 0 to 1000000000`
   `"name": "b", "cores": [1], "patience_ns": 0` => `"patience_ns": must be 1 to 1000000000`
+  `"name": "b", "cores": [1], "wait_ns": -1`    => `"wait_ns": must be at least 0, and not too large`
 }
 
 test "a list of kinds isn't empty, and takes the place of cores" {

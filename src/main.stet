@@ -50,7 +50,7 @@ fn run_search(file: Path, flags: Tune) {
   trace_file = flags.trace?.path()
   check_distinct(file, trace_file)
 
-  var search = Search.new(flags.target())
+  var search = Search.new(description.kinds, flags.wait_ns, flags.percentile)
   for policy in flags.grid().policies(description.group_levels().size) {
     search.add(trial.run(description, policy))
   }

@@ -404,3 +404,75 @@ test "run shows no waits for a kind that had no turn" with scenarios {
     expect run_command("run kinds.json") == CommandResult { stdout }
   })
 }
+
+const batch_and_net: List<Str> = [
+  `{"name": "batch", "cores": [0, 1]}`,
+  `{"name": "net", "cores": [2], "wait_ns": 530}`,
+]
+
+fn no_setting_met(stdout: Str) -> CommandResult {
+  CommandResult { exit_code: 1, stdout, stderr: "nearby: no setting met the target\n" }
+}
+
+test "tune recommends the cheapest setting that meets every kind's target" with scenarios {
+  with_tool(() => {
+    write_kinds(turns: 20, regions: [1], kinds: batch_and_net)
+    stdout = """
+      setting      socket moves  core moves  cost ns  saved  timeouts  batch p75 ns  net p75 ns  target
+      plain queue            13           6    1,360   0.0%         0           400         310     met
+      --limits 2             13           6    1,360   0.0%         0           400         310     met
+      --limits 4              8          11      910  33.1%         0           310         530     met
+      --limits 8              5          14      640  52.9%         0           110         970  missed
+
+      recommended  --limits 4
+      cost         910 ns, which saves 33.1% of a plain queue's
+      waiting      batch p75 310 ns, within 400
+      waiting      net p75 530 ns, within 530
+
+      """
+
+    flags = "--wait-ns 400 --percentile 75 --try-limits 2,4,8 --no-passive"
+    expect run_command("tune kinds.json {flags}") == CommandResult { stdout }
+  })
+}
+
+test "the closest setting has the least excess over any kind's target" with scenarios {
+  with_tool(() => {
+    write_kinds(turns: 20, regions: [1], kinds: [batch_and_net.join(", ").replace("530", "450")])
+    stdout = """
+      setting      socket moves  core moves  cost ns  saved  timeouts  batch p50 ns  net p50 ns  target
+      plain queue            13           6    1,360   0.0%         0           310         310  missed
+      --limits 2             13           6    1,360   0.0%         0           310         310  missed
+      --limits 4              8          11      910  33.1%         0           110         530  missed
+      --limits 8              5          14      640  52.9%         0           110         970  missed
+
+      closest  --limits 4
+      waiting  batch p50 110 ns, within 200
+      waiting  net p50 530 ns, over 450
+
+      """
+
+    flags = "--wait-ns 200 --percentile 50 --try-limits 2,4,8 --no-passive"
+    expect run_command("tune kinds.json {flags}") == no_setting_met(stdout)
+  })
+}
+
+test "a kind that had no turn misses its target" with scenarios {
+  with_tool(() => {
+    kinds = [`{"name": "early", "cores": [1, 2]}`, `{"name": "late", "cores": [0]}`]
+    write_kinds(turns: 2, regions: [1], kinds)
+    stdout = """
+      setting      socket moves  core moves  cost ns  saved  timeouts  early longest ns  late longest ns  target
+      plain queue             1           0      100   0.0%         0               100                -  missed
+      --limits 4              1           0      100   0.0%         0               100                -  missed
+
+      closest  plain queue
+      waiting  early longest 100 ns, within 1,000
+      waiting  late had no turn
+
+      """
+
+    flags = "--wait-ns 1000 --try-limits 4 --no-passive"
+    expect run_command("tune kinds.json {flags}") == no_setting_met(stdout)
+  })
+}

@@ -1,7 +1,7 @@
 // The command line.
 import cli
 import ./description { Turns }
-import ./tuning { Grid, Target }
+import ./tuning { Grid }
 import ./wait_list { Count }
 import ./waits { Percentile }
 
@@ -25,8 +25,8 @@ pub data Run {
 pub Run is cli.Cli { limits as "--limits N,..." }
 
 pub data Tune {
-  wait_ns: Size,  // the waiting target, in simulated nanoseconds
-  percentile: Percentile = 100,  // the share of waits that must be within the target
+  wait_ns: Size,  // the waiting target, in simulated nanoseconds, unless a kind has its own
+  percentile: Percentile = 100,  // the share of each kind's waits that must be within the target
   try_limits: Counts = Counts { items: [1, 4, 16, 64] },  // the limits to try at each level
   try_active: Counts = Counts { items: [2] },  // the values of --active to try
   try_rotate: Counts = Counts { items: [default_rotate] },  // the values of --rotate to try
@@ -40,8 +40,6 @@ pub Tune is cli.Cli {
   try_active as "--try-active N,..."
   try_rotate as "--try-rotate N,..."
 }
-
-pub fn Tune.target(self) -> Target { Target { wait_ns: @wait_ns, percentile: @percentile } }
 
 pub fn Tune.grid(self) -> Grid {
   active: List<Count> = if @no_passive { [] } else { @try_active.items }

@@ -7,7 +7,7 @@ import ./journal { Journal }
 import ./policy { Policy }
 import ./stress
 import ./trial { Trial }
-import ./tuning { Search, Summary }
+import ./tuning { Search, Summary, Target }
 import ./waits { Percentile, Waits, whole }
 
 pub fn of_stress(description: Description, totals: stress.Totals) -> Text {
@@ -84,45 +84,66 @@ fn table_of(rows: [List<Text>]) -> Text {
 
 // A row for each trial, and then the verdict. The first trial is the plain queue's.
 pub fn of_search(description: Description, search: Search) -> Text {
-  target = search.target
   plain_cost_ns = search.summaries[0].cost_ns
-  wait_name = wait_name_at(target.percentile)
+  wait_names = List.filled_by(search.targets.size, index => {
+    wait_name(description.kinds[index].name, search.targets[index].percentile)
+  })
+
   heading: List<Text> = ["setting"]
     + description.levels.map(level => "{level.name} moves")
-    + ["cost ns", "saved", "timeouts", "{wait_name} ns", "target"]
+    + ["cost ns", "saved", "timeouts"]
+    + wait_names.map(name => "{name} ns")
+    + ["target"]
 
   rows = [heading] + search.summaries.map(summary => summary_row(summary, plain_cost_ns))
-  verdict = if search.best is some(best) {
+  var verdict = List<List<Text>>()
+  waits_ns = if search.best is some(best) {
     cost_ns = best.journal.caches.cost_ns
-    wait_ns = target.measure(best.journal.turns)
-    """
-      recommended  {flags_of(best.policy)}
-      cost         {cost_ns.with_commas()} ns, which saves {saving(cost_ns, plain_cost_ns)} of a plain queue's
-      waiting      {wait_name} {wait_ns.with_commas()} ns, within {target.wait_ns.with_commas()}
-      """
+    saved = saving(cost_ns, plain_cost_ns)
+    verdict.push(["recommended", flags_of(best.policy)])
+    verdict.push(["cost", "{cost_ns.with_commas()} ns, which saves {saved} of a plain queue's"])
+    search.targets.map(target => target.measure(best.journal.turns))
   } else {
-    closest = search.summaries.min_by(summary => summary.wait_ns) else panic("a search has a trial")
-    """
-      closest  {flags_of(closest.policy)}
-      waiting  {wait_name} {closest.wait_ns.with_commas()} ns, over {target.wait_ns.with_commas()}
-      """
+    closest = search.closest()
+    verdict.push(["closest", flags_of(closest.policy)])
+    copy closest.waits_ns
   }
 
-  "{table_of(rows)}\n{verdict}\n"
+  for index, target in search.targets {
+    outcome = if waits_ns[index] is some(wait_ns) {
+      "{wait_names[index]} {comparison(wait_ns, target)}"
+    } else {
+      "{description.kinds[index].name} had no turn"
+    }
+
+    verdict.push(["waiting", outcome])
+  }
+
+  "{table_of(rows)}\n{unicode.format_table(verdict, [])}"
 }
 
 fn summary_row(summary: Summary, plain_cost_ns: Int) -> List<Text> {
-  [flags_of(summary.policy)] + summary.moves.map(moves => moves.with_commas()) + [
-    summary.cost_ns.with_commas(),
-    saving(summary.cost_ns, plain_cost_ns),
-    summary.timeouts.with_commas(),
-    summary.wait_ns.with_commas(),
-    if summary.is_on_target { "met" } else { "missed" },
-  ]
+  saved = saving(summary.cost_ns, plain_cost_ns)
+  [flags_of(summary.policy)]
+    + summary.moves.map(moves => moves.with_commas())
+    + [summary.cost_ns.with_commas(), saved, summary.timeouts.with_commas()]
+    + summary.waits_ns.map(wait_cell)
+    + [if summary.is_on_target { "met" } else { "missed" }]
 }
 
-fn wait_name_at(percentile: Percentile) -> Text {
-  if percentile == whole { "longest" } else { "p{percentile.text().without_trailing_zeros()}" }
+fn wait_name(kind_name: Str, percentile: Percentile) -> Text {
+  rank = if percentile == whole {
+    "longest"
+  } else {
+    "p{percentile.text().without_trailing_zeros()}"
+  }
+
+  if kind_name.is_empty() { rank } else { "{kind_name} {rank}" }
+}
+
+fn comparison(wait_ns: Int, target: Target) -> Text {
+  side = if wait_ns <= target.wait_ns { "within" } else { "over" }
+  "{wait_ns.with_commas()} ns, {side} {target.wait_ns.with_commas()}"
 }
 
 fn saving(cost_ns: Int, plain_cost_ns: Int) -> Text {

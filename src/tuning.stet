@@ -1,59 +1,67 @@
 // Which settings to try, and which of their trials to recommend.
-import ./hierarchy { Core, max_cores }
+import ./description { Kind }
+import ./hierarchy { Core }
 import ./journal { Turn }
 import ./policy { Policy }
 import ./trial { Trial }
 import ./wait_list { Count, Sidelining }
 import ./waits { Percentile, Waits, whole }
 
-// At least `percentile` percent of the turns have to begin within `wait_ns` of being asked for.
-pub data Target { wait_ns: Size, percentile: Percentile }
+// One kind's target. The threads on these cores have to get a turn, and at least `percentile`
+// percent of their turns have to begin within `wait_ns` of being asked for.
+pub data Target { cores: List<Core>, wait_ns: Size, percentile: Percentile }
 
 pub fn Target.is_met_by(self, turns: [Turn]) -> Bool {
-  // A trial fails only if more of its waits were too long than the percentile leaves room for.
+  // A kind misses only if it had no turn, or more of its waits were too long than the percentile
+  // leaves room for.
+  spec own = turns.filter(turn => @cores.has(turn.request.core))
   claim result
-    == (turns.count(turn => turn.began_ns - turn.request.asked_ns > @wait_ns) * 100_000
-      <= turns.size * (100_000 - @percentile.units))
+    == (own.size > 0
+      and own.count(turn => turn.began_ns - turn.request.asked_ns > @wait_ns) * 100_000
+        <= own.size * (100_000 - @percentile.units))
 
-  on_time = turns.count(turn => turn.wait_ns() <= @wait_ns)
-  on_time * whole.units >= turns.size * @percentile.units
+  taken = turns.count(turn => @cores.has(turn.request.core))
+  on_time = turns.count(turn => @cores.has(turn.request.core) and turn.wait_ns() <= @wait_ns)
+  taken > 0 and on_time * whole.units >= taken * @percentile.units
 }
 
-// Returns the wait at the target's percentile, which is what a report shows beside the verdict.
-pub fn Target.measure(self, turns: [Turn]) -> Int {
-  require turns.size > 0
-  claim (result <= @wait_ns) == @is_met_by(turns)
+// Returns the wait at the target's percentile, which is what a report shows beside the verdict, or
+// none if the kind had no turn.
+pub fn Target.measure(self, turns: [Turn]) -> Int? {
+  claim (result is some(wait) and wait <= @wait_ns) == @is_met_by(turns)
 
-  waits =
-    Waits.of(turns, List<Core>.filled_by(max_cores, core => core)) else panic("there is a turn")
-  waits.at(@percentile)
+  Waits.of(turns, @cores).map(waits => waits.at(@percentile))
 }
 
-// What's kept of each trial. `wait_ns` is its wait at the target's percentile.
+// What's kept of each trial. `waits_ns` has each target's measure of it.
 pub data Summary {
   policy: Policy,
   moves: List<Int>,
   cost_ns: Int,
   timeouts: Int,
-  wait_ns: Int,
+  waits_ns: List<Int?>,
   is_on_target: Bool,
 }
 
 // The trials so far. Only the best keeps its whole record, so memory doesn't grow with the search.
 pub type Search {
-  pub readonly target: Target,
+  pub readonly targets: List<Target>,
   pub readonly summaries: List<Summary> = [],
   pub readonly best: Trial? = none,
 }
-  // The recommended trial met the target, going by its own recorded turns.
+  // The recommended trial met every kind's target, going by its own recorded turns.
   claim if @best is some(trial) {
-    trial.journal.turns.count(turn => turn.began_ns - turn.request.asked_ns <= @target.wait_ns)
-        * 100_000
-      >= trial.journal.turns.size * @target.percentile.units
+    every target in @targets {
+      own = trial.journal.turns.filter(turn => target.cores.has(turn.request.core))
+      on_time = own.count(turn => turn.began_ns - turn.request.asked_ns <= target.wait_ns)
+      own.size > 0 and on_time * 100_000 >= own.size * target.percentile.units
+    }
   }
 
-  // Each verdict agrees with the wait that's kept beside it.
-  claim every summary in @summaries { summary.is_on_target == (summary.wait_ns <= @target.wait_ns) }
+  // Each verdict agrees with the waits that are kept beside it.
+  claim every summary in @summaries {
+    summary.is_on_target == are_within(summary.waits_ns, @targets)
+  }
 
   // There's a recommendation if any trial met the target, and none that did cost less.
   claim every summary in @summaries {
@@ -62,22 +70,38 @@ pub type Search {
     }
   }
 
-pub fn Search.new(target: Target) -> Search { Search { target } }
+spec fn are_within(waits_ns: [Int?], targets: [Target]) -> Bool {
+  waits_ns.size == targets.size
+    and every index, target in targets { waits_ns[index] is some(wait) and wait <= target.wait_ns }
+}
+
+// `wait_ns` is for the kinds that have no target of their own.
+pub fn Search.new(kinds: [Kind], wait_ns: Size, percentile: Percentile) -> Search {
+  claim result.targets.size == kinds.size
+  claim every index, target in result.targets {
+    target.cores == kinds[index].cores
+      and target.wait_ns == (kinds[index].wait_ns else wait_ns)
+      and target.percentile == percentile
+  }
+
+  targets =
+    kinds.map(kind => Target { cores: kind.cores, wait_ns: kind.wait_ns else wait_ns, percentile })
+  Search { targets }
+}
 
 // Of two trials that cost the same, the earlier is kept.
 pub fn Search.add(edit self, take trial: Trial) {
-  require trial.journal.turns.size > 0
-  claim @target == old @target
+  claim @targets == old @targets
   claim @summaries.size == (old @summaries).size + 1 and (old @summaries).is_prefix_of(@summaries)
   claim @summaries.last() is some(summary)
     and summary.policy == (old trial).policy
     and summary.cost_ns == (old trial).journal.caches.cost_ns
     and summary.moves == (old trial).journal.caches.moves
-    and summary.wait_ns == @target.measure((old trial).journal.turns)
-    and summary.is_on_target == @target.is_met_by((old trial).journal.turns)
+    and summary.waits_ns == @targets.map(target => target.measure((old trial).journal.turns))
+    and summary.is_on_target == @targets.all(target => target.is_met_by((old trial).journal.turns))
   claim identical(@best, old @best) or identical(@best, some(old trial))
 
-  summary = summarize(trial, @target)
+  summary = summarize(trial, @targets)
   is_cheaper = if @best is some(best) {
     summary.cost_ns < best.journal.caches.cost_ns
   } else {
@@ -88,15 +112,32 @@ pub fn Search.add(edit self, take trial: Trial) {
   @summaries.push(summary)
 }
 
-fn summarize(trial: Trial, target: Target) -> Summary {
+// Returns the first trial whose greatest excess over a kind's target is least.
+pub fn Search.closest(self) -> read Summary {
+  @summaries.min_by(summary => greatest_excess_ns(summary, @targets))
+    else panic("a search has a trial")
+}
+
+// No wait comes near the largest Int, so that stands for the infinite excess of having no turn.
+fn greatest_excess_ns(summary: Summary, targets: [Target]) -> Int {
+  var greatest = 0
+  for index, target in targets {
+    wait_ns = summary.waits_ns[index] else return Int.max_value()
+    greatest = max(greatest, wait_ns - target.wait_ns)
+  }
+
+  greatest
+}
+
+fn summarize(trial: Trial, targets: [Target]) -> Summary {
   journal = trial.journal
   Summary {
     policy: trial.policy,
     moves: journal.caches.moves,
     cost_ns: journal.caches.cost_ns,
     timeouts: journal.timeouts(),
-    wait_ns: target.measure(journal.turns),
-    is_on_target: target.is_met_by(journal.turns),
+    waits_ns: targets.map(target => target.measure(journal.turns)),
+    is_on_target: targets.all(target => target.is_met_by(journal.turns)),
   }
 }
 

@@ -14,7 +14,7 @@ fn trial_of(name: Count, turns: [(Int, Int)]) -> Trial {
 }
 
 fn recommended(wait_ns: Size, percentile: Percentile) -> Count? {
-  var search = Search.new(Target { wait_ns, percentile })
+  var search = Search.new(description.parse(small).kinds, wait_ns, percentile)
   search.add(trial_of(1, [(0, 10), (6, 10)]))
   search.add(trial_of(2, [(0, 5), (1, 90)]))
   search.add(trial_of(3, [(0, 20), (3, 20)]))
@@ -39,9 +39,10 @@ test "the wait that's shown agrees with the verdict" (
   percentile: Percentile,
 ) {
   trial = trial_of(1, ([first] + rest).map(wait => (0, Int(wait))))
-  summary = summarize(trial, Target { wait_ns, percentile })
-  expect summary.is_on_target == (summary.wait_ns <= wait_ns)
-  expect Target { wait_ns: summary.wait_ns, percentile }.is_met_by(trial.journal.turns)
+  summary = summarize(trial, [Target { cores: [0], wait_ns, percentile }])
+  shown_ns = summary.waits_ns[0] else panic("core 0 had a turn")
+  expect summary.is_on_target == (shown_ns <= wait_ns)
+  expect Target { cores: [0], wait_ns: shown_ns, percentile }.is_met_by(trial.journal.turns)
 }
 
 test "the grid has the plain queue, and each nesting of limits, with and without passive lists" {
@@ -52,4 +53,36 @@ test "the grid has the plain queue, and each nesting of limits, with and without
     == [[], [2, 2], [8, 2], [8, 8]]
   expect policies.size == 8 and policies[7].sidelining == Sidelining { active: 3, rotate: 5 }
   expect grid.policies(0).size == 2
+}
+
+// Half of the waits on cores 0 and 1 have to be within 100 ns, and half of core 6's within 10.
+fn search_of(trials: [List<(Int, Int)>]) -> Search {
+  kinds = `"kinds": [{"name": "a", "cores": [0, 1]}, {"name": "b", "cores": [6], "wait_ns": 10}]`
+  machine = description.parse(small.replace(`"cores": [0, 1, 2, 3, 6, 9]`, kinds))
+  var search = Search.new(machine.kinds, 100, 50)
+  for index, turns in trials { search.add(trial_of(index + 1, turns)) }
+  search
+}
+
+test "other kinds' short waits don't hide one that's starved or shut out" {
+  search = search_of([
+    [(0, 1), (0, 1), (0, 1), (6, 11)],
+    [(0, 1), (0, 1), (0, 1), (0, 1)],
+    [(0, 100), (6, 10), (1, 500), (6, 500)],
+  ])
+
+  expect search.summaries.map(summary => summary.is_on_target) == [false, false, true]
+  expect search.best is some(best) and best.policy.limits == [3]
+}
+
+fn closest_of(first: List<(Int, Int)>, second: List<(Int, Int)>) -> Count {
+  search_of([first, second]).closest().policy.limits[0]
+}
+
+test closest_of {
+  [(0, 130), (6, 10)], [(0, 120), (6, 30)] => 2
+  [(0, 100), (6, 40)], [(0, 129), (6, 0)]  => 2
+  [(0, 130), (6, 39)], [(0, 0), (6, 40)]   => 1
+  [(0, 0)], [(0, 0), (6, 1 << 62)]         => 2
+  [(0, 900)], [(0, 0)]                     => 1
 }
