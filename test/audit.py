@@ -8,6 +8,7 @@ import contextlib
 import csv
 import itertools
 import json
+import math
 import os
 import random
 import re
@@ -34,6 +35,28 @@ def describe(counts, **workload):
     return description
 
 
+def kinds_by_core(workload, core_count):
+    """Returns each thread's kind, with the workload's values filled in."""
+    writes = [{"write": region["touched"]} for region in workload["data"]]
+    usual = {"cores": range(core_count), **workload, "data": writes}
+    kinds = [{**usual, **kind} for kind in workload.get("kinds", [{}])]
+    return {core: kind for kind in kinds for core in kind["cores"]}
+
+
+def read_trace():
+    parsers = {"lines": numbers, "reads": numbers, "kind": str}
+    with open("trace.csv") as file:
+        return [
+            {"reads": [], **{key: parsers.get(key, int)(value) for key, value in row.items()}}
+            for row in csv.DictReader(file)
+        ]
+
+
+def wait_at(turns, percentile):
+    waits = sorted(turn["began_ns"] - turn["asked_ns"] for turn in turns)
+    return waits[-(-len(waits) * percentile // 100) - 1]
+
+
 def check_fairness(turns, addresses, limits, rotate):
     """Checks who went ahead of each thread, between its last joining the queue and its turn."""
     groups = [address[: len(limits)] for address in addresses]
@@ -58,27 +81,32 @@ def check_fairness(turns, addresses, limits, rotate):
                 assert at - run[0] + 1 == len(run) <= limits[level], (waiter, run)
 
 
-def check_lines(turns, regions):
-    """Checks that each turn writes a run of lines in each region, which may start anywhere."""
-    base, column = 0, 0
-    for region in regions:
-        size, touched = region["lines"], region["touched"]
-        starts = set()
+def check_lines(turns, regions, kinds):
+    """Checks that each turn reads and then writes a run of lines in each region, from any start."""
+    base = 0
+    for index, region in enumerate(regions):
+        size, starts = region["lines"], []
         for turn in turns:
-            run = [int(line) - base for line in turn["lines"][column : column + touched]]
-            assert run == [(run[0] + offset) % size for offset in range(touched)], turn
-            starts.add(run[0])
-        assert len(starts) == size or len(turns) < 50 * size, region
-        base, column = base + size, column + touched
+            access = kinds[turn["core"]]["data"][index]
+            reads = [line - base for line in turn["reads"] if base <= line < base + size]
+            writes = [line - base for line in turn["lines"] if base <= line < base + size]
+            assert (len(reads), len(writes)) == (access.get("read", 0), access.get("write", 0)), turn
+            run = reads + writes
+            assert run == [(run[0] + offset) % size for offset in range(len(run))], turn
+            starts += run[:1]
+        assert len(set(starts)) == size or len(starts) < 50 * size, region
+        base += size
+    assert all(line < base for turn in turns for line in turn["reads"] + turn["lines"])
 
 
-def check_timing(turns, workload):
+def check_timing(turns, kinds):
     """Checks that all of each thread's time went on pauses, attempts and turns."""
-    think, patience = workload["think_ns"], workload.get("patience_ns")
-    ended, pauses = {}, []
+    ended, pauses_by_mean = {}, {}
     for turn in turns:
-        pauses.append(turn["asked_ns"] - ended.get(turn["core"], 0))
-        ended[turn["core"]] = turn["began_ns"] + turn["transfer_ns"] + workload["hold_ns"]
+        kind = kinds[turn["core"]]
+        think, patience = kind["think_ns"], kind.get("patience_ns")
+        pauses_by_mean.setdefault(think, []).append(turn["asked_ns"] - ended.get(turn["core"], 0))
+        ended[turn["core"]] = turn["ended_ns"]
         timeouts, retrying = turn["timeouts"], turn["queued_ns"] - turn["asked_ns"]
         if patience is None:
             assert timeouts == retrying == 0, turn
@@ -86,41 +114,51 @@ def check_timing(turns, workload):
             assert timeouts * patience <= retrying <= timeouts * (patience + 2 * think), turn
             assert turn["began_ns"] - turn["queued_ns"] <= patience, turn
 
-    assert 0 <= min(pauses) and max(pauses) <= 2 * think
+    for think, pauses in pauses_by_mean.items():
+        assert 0 <= min(pauses) and max(pauses) <= 2 * think
 
-    # A run repeats exactly, so this can't fail by chance.
-    if len(turns) >= 500:
-        assert 0.9 * think <= sum(pauses) / len(pauses) <= 1.1 * think
+        # A run repeats exactly, so this can't fail by chance.
+        if len(pauses) >= 500:
+            assert 0.9 * think <= sum(pauses) / len(pauses) <= 1.1 * think
+
+
+def crossings(turn, copies, addresses):
+    """Yields the level of each move that the turn makes, and updates who has a copy of each line."""
+    here = addresses[turn["core"]]
+    for line in turn["reads"] + turn["lines"]:
+        holders = copies.setdefault(line, set())
+        levels = [len(os.path.commonprefix([here, there])) for there in holders - {here}]
+        if line in turn["lines"]:
+            holders.clear()
+            if levels:
+                yield min(levels)
+        elif levels and here not in holders:
+            yield max(levels)
+        holders.add(here)
 
 
 def audit(description, limits, rotate):
     """Checks trace.csv, and returns the moves at each level, the cost, the waits and the turns."""
     levels, workload = description["machine"], description["workload"]
     addresses = list(itertools.product(*(range(level["count"]) for level in levels)))
-    with open("trace.csv") as file:
-        turns = [
-            {key: value.split() if key == "lines" else int(value) for key, value in row.items()}
-            for row in csv.DictReader(file)
-        ]
+    kinds, turns = kinds_by_core(workload, len(addresses)), read_trace()
     assert len(turns) == workload["turns"]
-
-    owners, moves, total = {}, [0] * len(levels), 0
     for turn in turns:
-        assert len(set(turn["lines"])) == sum(region["touched"] for region in workload["data"])
-        here, cost = addresses[turn["core"]], 0
-        for line in turn["lines"]:
-            there = owners.get(line, here)
-            if there != here:
-                level = next(i for i in range(len(levels)) if here[i] != there[i])
-                moves[level] += 1
-                cost += levels[level]["transfer_ns"]
-            owners[line] = here
+        kind = kinds[turn["core"]]
+        assert turn.get("kind") == kind.get("name"), turn
+        turn["ended_ns"] = turn["began_ns"] + turn["transfer_ns"] + kind["hold_ns"]
+
+    copies, moves, total = {}, [0] * len(levels), 0
+    for turn in turns:
+        cost = 0
+        for level in crossings(turn, copies, addresses):
+            moves[level] += 1
+            cost += levels[level]["transfer_ns"]
         assert cost == turn["transfer_ns"], turn
         total += cost
 
     for turn, following in zip(turns, turns[1:]):
-        ended = turn["began_ns"] + turn["transfer_ns"] + workload["hold_ns"]
-        assert following["began_ns"] == max(ended, following["queued_ns"]), following
+        assert following["began_ns"] == max(turn["ended_ns"], following["queued_ns"]), following
 
     for level, limit in enumerate(limits):
         groups = [addresses[turn["core"]][: level + 1] for turn in turns]
@@ -132,9 +170,18 @@ def audit(description, limits, rotate):
             assert all(t["queued_ns"] >= began for t in outsiders), (level, streak)
 
     check_fairness(turns, addresses, limits, rotate)
-    check_lines(turns, workload["data"])
-    check_timing(turns, workload)
+    check_lines(turns, workload["data"], kinds)
+    check_timing(turns, kinds)
     return moves, total, sorted(turn["began_ns"] - turn["asked_ns"] for turn in turns), turns
+
+
+def check_kinds_table(table, kinds, turns):
+    for row, kind in zip(table.splitlines()[1:], kinds, strict=True):
+        own = [turn for turn in turns if turn["kind"] == kind["name"]]
+        totals = [sum(turn[key] for turn in own) for key in ("timeouts", "transfer_ns")]
+        counts = [f"{number:,}" for number in [len(kind["cores"]), len(own), *totals]]
+        waits = [f"{wait_at(own, percentile):,}" if own else "-" for percentile in (50, 99, 100)]
+        assert row.split() == [kind["name"], *counts, *waits], row
 
 
 def check_run(description, limits, active=None, rotate=None):
@@ -144,9 +191,12 @@ def check_run(description, limits, active=None, rotate=None):
     result = nearby("run", "machine.json", "--trace", "trace.csv", *flags)
     assert result.returncode == 0, result.stderr
     moves, total, waits, turns = audit(description, limits, rotate)
-    lines = result.stdout.splitlines()
-    elapsed = turns[-1]["began_ns"] + turns[-1]["transfer_ns"] + description["workload"]["hold_ns"]
-    assert numbers(lines[2]) == [len(turns), elapsed]
+    report = result.stdout
+    if "kinds" in description["workload"]:
+        report, table = report.rsplit("\n\n", 1)
+        check_kinds_table(table, description["workload"]["kinds"], turns)
+    lines = report.splitlines()
+    assert numbers(lines[2]) == [len(turns), turns[-1]["ended_ns"]]
     assert numbers(lines[3]) == [sum(turn["timeouts"] for turn in turns)]
     prices = [level["transfer_ns"] for level in description["machine"]]
     assert [numbers(line) for line in lines[7:-1]] == [[n, p, n * p] for n, p in zip(moves, prices)]
@@ -165,6 +215,44 @@ def check_random_runs():
             think_ns=rng.choice([0, 100, 5000]),
             patience_ns=rng.choice([None, 200, 3000]),
             data=[{"lines": 1, "touched": 1}, {"lines": 9, "touched": 3}][: rng.randint(0, 2)],
+        )
+        limits = [rng.choice([1, 2, 5, 20]) for _ in counts[1:]]
+        check_run(description, limits, *rng.choice([(), (1, 3)]))
+
+
+def random_kinds(rng, core_count, regions):
+    """Shares most of the cores among a few kinds, which each replace some of the workload's values."""
+    cores = rng.sample(range(core_count), rng.randint((core_count + 1) // 2, core_count))
+    kind_count, kinds = min(len(cores), rng.randint(1, 4)), []
+    for index in range(kind_count):
+        data = []
+        for region in regions:
+            read = rng.randint(0, region["lines"])
+            data.append({"read": read, "write": rng.choice([0, region["lines"] - read])})
+        choices = {
+            "hold_ns": rng.choice([0, 30, 400]),
+            "think_ns": rng.choice([0, 70, 9000]),
+            "patience_ns": rng.choice([500, 2000]),
+            "data": data,
+        }
+        own = {key: value for key, value in choices.items() if rng.random() < 0.7}
+        kinds.append({"name": "zyxw"[index], "cores": cores[index::kind_count], **own})
+    return kinds
+
+
+def check_random_runs_with_kinds():
+    rng = random.Random(2)
+    data = [{"lines": 1, "touched": 1}, {"lines": 9, "touched": 3}]
+    for _ in range(40):
+        counts = [rng.randint(1, 3) for _ in range(rng.randint(1, 4))]
+        description = describe(
+            counts,
+            turns=rng.choice([2, 600, 600]),
+            hold_ns=100,
+            think_ns=rng.choice([0, 100]),
+            patience_ns=rng.choice([None, 3000]),
+            data=data,
+            kinds=random_kinds(rng, math.prod(counts), data),
         )
         limits = [rng.choice([1, 2, 5, 20]) for _ in counts[1:]]
         check_run(description, limits, *rng.choice([(), (1, 3)]))
@@ -194,6 +282,19 @@ def check_crowded_runs():
 def check_largest_machine():
     data = [{"lines": 2**32, "touched": 2}, {"lines": 8, "touched": 4}]
     description = describe([4, 8, 8], turns=20000, hold_ns=10**9, think_ns=10**9, data=data)
+    check_run(description, [64, 16], active=4, rotate=16)
+
+
+def check_most_kinds():
+    readers = [{"name": f"r{core}", "cores": [core], "data": [{"read": 8}]} for core in range(255)]
+    description = describe(
+        [4, 8, 8],
+        turns=2000,
+        hold_ns=10**9,
+        think_ns=10**9,
+        data=[{"lines": 8, "touched": 4}],
+        kinds=readers + [{"name": "writer", "cores": [255]}],
+    )
     check_run(description, [64, 16], active=4, rotate=16)
 
 
@@ -274,8 +375,43 @@ def check_repeats_with_ties():
     check_repeats(hold_ns=0, think_ns=0, patience_ns=150, data=[{"lines": 300, "touched": 1}])
 
 
+def check_tune_with_kinds():
+    """Checks a search in which one thread is alone on its socket, so that loose limits starve it."""
+    kinds = [
+        {"name": "update", "cores": [0, 1, 2], "patience_ns": 2000},
+        {"name": "lookup", "cores": [3, 4, 5, 6, 7], "data": [{"read": 4}]},
+        {"name": "alone", "cores": [8], "wait_ns": 6000},
+    ]
+    data = [{"lines": 12, "touched": 4}]
+    describe([2, 8], turns=1000, hold_ns=100, think_ns=0, data=data, kinds=kinds)
+    search = ("tune", "machine.json", "--wait-ns", 20000, "--percentile", 95)
+    report, best_trace = report_and_trace(*search)
+    with one_processor():
+        assert report_and_trace(*search) == (report, best_trace)
+
+    table, verdict = report.split("\n\n")
+    costs, met = {}, {}
+    for row in (re.split(r"  +", line) for line in table.splitlines()[1:]):
+        flags = [] if row[0] == "plain queue" else row[0].split()
+        _, trace = report_and_trace("run", "machine.json", *flags)
+        turns = read_trace()
+        waits = [wait_at([t for t in turns if t["core"] in kind["cores"]], 95) for kind in kinds]
+        costs[row[0]] = sum(turn["transfer_ns"] for turn in turns)
+        assert numbers(" ".join([row[3], *row[6:9]])) == [costs[row[0]], *waits], row
+        if all(wait <= kind.get("wait_ns", 20000) for wait, kind in zip(waits, kinds)):
+            met[row[0]] = trace
+        assert (row[9] == "met") == (row[0] in met), row
+
+    best = min(met, key=costs.get)
+    assert verdict.splitlines()[0] == f"recommended  {best}" and met[best] == best_trace
+    assert min(costs.values()) < costs[best], "the lone thread's target ruled nothing out"
+
+
 check_random_runs()
+check_random_runs_with_kinds()
 check_crowded_runs()
 check_tune()
 check_repeats_with_ties()
+check_tune_with_kinds()
 check_largest_machine()
+check_most_kinds()
