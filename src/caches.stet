@@ -76,15 +76,26 @@ pub fn Caches.touch(edit self, touch: Touch) {
 
 // Returns the level of the nearest copy, or none if the core has one.
 fn nearest(hierarchy: Hierarchy, core: Core, owner: Core, readers: [Core]) -> Size? {
+  claim result == nearest_level(hierarchy, core, [owner] + readers)
+
   var level = try hierarchy.boundary(owner, core)
-  for reader in readers { level = max(level, try hierarchy.boundary(reader, core)) }
+  for at, reader in readers {
+    invariant nearest_level(hierarchy, core, [owner] + readers[..at]) == level
+
+    level = max(level, try hierarchy.boundary(reader, core))
+  }
+
   level
 }
 
 // Returns the level of the farthest copy, or none if no other core has one.
 fn farthest(hierarchy: Hierarchy, core: Core, owner: Core, readers: [Core]) -> Size? {
+  claim result == farthest_level(hierarchy, core, [owner] + readers)
+
   var level = hierarchy.boundary(owner, core)
-  for reader in readers {
+  for at, reader in readers {
+    invariant level == farthest_level(hierarchy, core, [owner] + readers[..at])
+
     if hierarchy.boundary(reader, core) is some(other) { level = min(other, level else other) }
   }
 
@@ -101,11 +112,44 @@ spec fn copies_of(touches: [Touch], line: Line) -> [Core] {
 }
 
 // The level whose boundary a line crosses when `touch` follows `earlier`, if it moves at all.
-// Levels count from the outside in, so the farthest copy's is the least.
 spec fn crossing(hierarchy: Hierarchy, earlier: [Touch], touch: Touch) -> Size? {
   copies = copies_of(earlier, touch.line)
-  levels = copies.filter_map(other => hierarchy.boundary(other, touch.core))
-  if touch.is_write { levels.min() } else if copies.has(touch.core) { none } else { levels.max() }
+  if touch.is_write {
+    farthest_level(hierarchy, touch.core, copies)
+  } else {
+    nearest_level(hierarchy, touch.core, copies)
+  }
+}
+
+spec fn nearest_level(hierarchy: Hierarchy, core: Core, copies: [Core]) -> Size? {
+  // A read is free if it's the first touch, or the core has a copy.
+  claim (result is none) == (copies.is_empty() or copies.has(core))
+
+  // Levels count from the outside in, so the nearest is the greatest.
+  claim if result is some(level) {
+    (any other in copies { hierarchy.boundary(other, core) == level }) and every other in copies {
+      hierarchy.boundary(other, core) is some(far) and far <= level
+    }
+  }
+
+  level = try hierarchy.boundary(try copies.last(), core)
+  if copies.size == 1 { return level }
+  max(level, try nearest_level(hierarchy, core, copies[..copies.size - 1]))
+}
+
+spec fn farthest_level(hierarchy: Hierarchy, core: Core, copies: [Core]) -> Size? {
+  // A write is free if no other core has a copy.
+  claim (result is none) == every other in copies { other == core }
+  claim if result is some(level) {
+    (any other in copies { hierarchy.boundary(other, core) == level }) and every other in copies {
+      if hierarchy.boundary(other, core) is some(near) { level <= near }
+    }
+  }
+
+  last = try copies.last()
+  before = farthest_level(hierarchy, core, copies[..copies.size - 1])
+  level = hierarchy.boundary(last, core) else return before
+  min(level, before else level)
 }
 
 spec fn moves_across(hierarchy: Hierarchy, touches: [Touch], level: Int) -> Int {

@@ -78,6 +78,10 @@ pub type Description {
     span == cores_in(@levels.map(level => level.count)[index + 1..])
   }
 
+  // Each thread is of just one kind.
+  claim @cores == @kinds.flat_map(kind => kind.cores)
+  claim every core in @cores { @cores.count(other => other == core) == 1 }
+
   // The cost and the clock fit, even if each turn follows the longest pause and moves every line.
   claim every level in @levels {
     every pausing in @kinds {
@@ -114,7 +118,11 @@ pub fn parse(source: [u8]) -> Description {
     }
   }
 
-  for kind in kinds { check_data(kind, file.workload) }
+  for at, kind in kinds {
+    invariant every checked in kinds[..at] { fits(checked, file.workload) }
+
+    check_data(kind, file.workload)
+  }
 
   Description { levels: file.machine, hierarchy, workload: file.workload, kinds, cores }
 }
@@ -158,6 +166,8 @@ fn kinds_of(workload: Workload, core_count: CoreCount) -> List<Kind> {
 }
 
 fn check_data(kind: Kind, workload: Workload) {
+  claim succeeds == fits(kind, workload)
+
   if kind.data.size != workload.data.size {
     fail Invalid { reason: "kind {kind.name} needs one item of data for each region" }
   }
@@ -177,6 +187,14 @@ fn check_data(kind: Kind, workload: Workload) {
 
     fail Invalid { reason: "{who} more than {max_touches.with_commas()} lines in all" }
   }
+}
+
+spec fn fits(kind: Kind, workload: Workload) -> Bool {
+  kind.data.size == workload.data.size
+    and (every index, access in kind.data {
+      access.read + access.write <= workload.data[index].lines
+    })
+    and workload.turns * kind.data.sum(access => access.read + access.write) <= 1 << 32
 }
 
 // Returns the position of the kind whose thread runs on the core.

@@ -109,9 +109,17 @@ fn draw_touches(
 
   var touches = List<Touch>(), base = 0
   for index, access in accesses {
+    invariant touches.count(touch => not touch.is_write) == accesses[..index].sum(done => done.read)
+    invariant touches.count(touch => touch.is_write) == accesses[..index].sum(done => done.write)
+
     lines = regions[index].lines
     first = rng.below(lines)
     for offset in 0..access.read + access.write {
+      invariant touches.count(touch => not touch.is_write)
+        == accesses[..index].sum(done => done.read) + min(offset, access.read)
+      invariant touches.count(touch => touch.is_write)
+        == accesses[..index].sum(done => done.write) + max(offset - access.read, 0)
+
       touches.push(Touch {
         line: base + (first + offset) % lines,
         core,
@@ -141,14 +149,7 @@ pub data Tally { turns: Int = 0, timeouts: Int = 0, cost_ns: Int = 0 }
 pub fn Journal.tallies(self) -> List<Tally> {
   // Each kind is charged with its own threads' turns.
   claim result.size == @kinds.size
-  claim every index, tally in result {
-    own = @turns.filter(
-      turn => @kinds.find_where(kind => kind.cores.has(turn.request.core)) == index
-    )
-    tally.turns == own.size
-      and tally.timeouts == own.sum(turn => turn.request.timeouts)
-      and tally.cost_ns == own.sum(turn => turn.transfer_ns)
-  }
+  claim every index, tally in result { is_tally_of(tally, @kinds, index, @turns) }
 
   // Nothing is left out, or counted twice.
   claim result.sum(tally => tally.turns) == @turns.size
@@ -156,7 +157,10 @@ pub fn Journal.tallies(self) -> List<Tally> {
   claim result.sum(tally => tally.cost_ns) == @caches.cost_ns
 
   var tallies = List.filled(@kinds.size, Tally {})
-  for turn in @turns {
+  for at, turn in @turns {
+    invariant every index, tally in tallies { is_tally_of(tally, @kinds, index, @turns[..at]) }
+    invariant tallies.sum(tally => tally.cost_ns) == @turns[..at].sum(done => done.transfer_ns)
+
     edit tally = tallies[find_kind(@kinds, turn.request.core)]
     tally.turns += 1
     tally.timeouts += turn.request.timeouts
@@ -164,4 +168,16 @@ pub fn Journal.tallies(self) -> List<Tally> {
   }
 
   tallies
+}
+
+spec fn is_tally_of(tally: Tally, kinds: [Kind], index: Int, turns: [Turn]) -> Bool {
+  tally.turns == turns.count(turn => is_of_kind(turn, kinds, index))
+    and tally.timeouts
+      == turns.sum(turn => if is_of_kind(turn, kinds, index) { turn.request.timeouts } else { 0 })
+    and tally.cost_ns
+      == turns.sum(turn => if is_of_kind(turn, kinds, index) { turn.transfer_ns } else { 0 })
+}
+
+spec fn is_of_kind(turn: Turn, kinds: [Kind], index: Int) -> Bool {
+  kinds.find_where(kind => kind.cores.has(turn.request.core)) is some(found) and found == index
 }

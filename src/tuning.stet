@@ -30,7 +30,16 @@ pub fn Target.is_met_by(self, turns: [Turn]) -> Bool {
 pub fn Target.measure(self, turns: [Turn]) -> Int? {
   claim (result is some(wait) and wait <= @wait_ns) == @is_met_by(turns)
 
-  Waits.of(turns, @cores).map(waits => waits.at(@percentile))
+  waits = try Waits.of(turns, @cores)
+  wait_ns = waits.at(@percentile)
+
+  spec own = turns.filter(turn => @cores.has(turn.request.core))
+  spec on_time = waits.sorted_ns.count(wait => wait <= @wait_ns)
+  prove own.size == waits.sorted_ns.size
+  prove own.count(turn => turn.began_ns - turn.request.asked_ns > @wait_ns) == own.size - on_time
+  prove (wait_ns <= @wait_ns)
+    == ((own.size - on_time) * 100_000 <= own.size * (100_000 - @percentile.units))
+  wait_ns
 }
 
 // What's kept of each trial. `waits_ns` has each target's measure of it.

@@ -18,6 +18,10 @@ pub fn Waits.of(turns: [Turn], cores: [Core]) -> Waits? {
   claim (result is none) == own.is_empty()
   claim if result is some(waits) {
     is_permutation(waits.sorted_ns, own.map(turn => turn.began_ns - turn.request.asked_ns))
+      and every time: Int {
+        waits.sorted_ns.count(wait => wait <= time)
+          == own.count(turn => turn.began_ns - turn.request.asked_ns <= time)
+      }
   }
 
   var sorted_ns = List<Int>()
