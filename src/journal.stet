@@ -86,7 +86,17 @@ pub fn Journal.add_turn(edit self, request: Request, began_ns: Int) -> Int {
 
   cost_before = @caches.cost_ns
   kind = @kinds[find_kind(@kinds, request.core)]
-  for touch in draw_touches(request.core, @regions, kind.data, edit @rng) { @caches.touch(touch) }
+  touches = draw_touches(request.core, @regions, kind.data, edit @rng)
+  for touch in touches { @caches.touch(touch) }
+
+  // The new touches are this turn's, and the earlier turns keep theirs.
+  prove @caches.touches == old @caches.touches + touches
+  prove is_work_of(@kinds, request.core, touches)
+  prove every index in 0..@turns.size {
+    (start, end) = (@edges[index], @edges[index + 1])
+    @caches.touches[start..end] == (old @caches.touches)[start..end]
+  }
+
   @edges.push(@caches.touches.size)
   transfer_ns = @caches.cost_ns - cost_before
   @turns.push(Turn { request, began_ns, transfer_ns })
