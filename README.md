@@ -2,7 +2,7 @@
 
 `nearby` is a workbench for cohort locks. You describe a machine's sockets, clusters and cores, and a
 workload. Real threads then run through a tree of queue locks that prefer nearby successors, while a
-model follows which cache owns each line. It shows how much data movement each fairness limit saves,
+model follows which caches have each line. It shows how much data movement each fairness limit saves,
 and recommends the limits that move the least within your waiting target.
 
 Build it with `stet release -o out/nearby`.
@@ -33,7 +33,7 @@ out/nearby stress examples/two-sockets.json --limits 3,2 --active 2
 - **`run`** tries one setting. With `--active 2`, two threads queue in each innermost group, and the
   rest go on its passive list. `--rotate 32` lets the eldest of those in after at most 32 turns.
 - **`stress`** drops the model, and races real timeouts against handoffs as fast as it can.
-- **`--trace`** saves the recorded order as CSV: each turn's core, times, cost and lines.
+- **`--trace`** saves the recorded order as CSV: each turn's core, times, cost and lines written.
 
 Each command has `--help`. Bad input exits with 2, output that was lost with 3, and a run that can't
 get memory or file descriptors with 102.
@@ -51,6 +51,7 @@ the time to move a line between two of them. The `workload` has:
 | `data` | regions of `lines`, of which each turn writes `touched` in a row, from a random start |
 | `patience_ns` | optional: an attempt times out after this, and the thread thinks and tries again |
 | `cores` | optional: the cores that run a thread, if not all |
+| `kinds` | optional, in place of `cores`: see below |
 | `seed` | optional: picks the pauses, the lines, and the order of threads that ask at once |
 
 Times are the simulated machine's: its clock moves only when every thread is asleep, so the host's
@@ -61,9 +62,58 @@ so only `stress` races the two. A busy plain queue keeps the order that it start
 seeds before you rely on a saving.
 
 A machine has at most 256 cores, and each thread takes two file descriptors. On four
-real cores, a million turns of 256 threads took 26 s and 203 MB. The record takes 16 bytes for each
-write, and `tune` holds two records at once. Each timeout is played out too, so a run is slow if
-`patience_ns` is far below the waits.
+real cores, a million turns of 256 threads took 26 s and 203 MB. The record takes 17 bytes for each
+read or write, and `tune` holds two records at once. Each timeout is played out too, so a run is slow
+if `patience_ns` is far below the waits. A move looks at every copy of its line, so 30 million reads
+of lines that 255 cores share took 31 s.
+
+## Kinds of thread
+Threads can differ in their work, and in how long they may wait. The workload in
+[examples/kinds.json](examples/kinds.json) has two regions, and these kinds:
+```json
+"kinds": [
+  { "name": "update", "cores": [0, 4], "hold_ns": 300 },
+  { "name": "lookup", "cores": [1, 2, 3, 5, 6], "data": [{ "write": 1 }, { "read": 6 }] },
+  { "name": "net", "cores": [7], "think_ns": 2000, "wait_ns": 10000 }
+]
+```
+
+| Field | Meaning |
+|-|-|
+| `name` | unique, of ASCII letters, digits, `-` or `_` |
+| `cores` | one or more, in no other kind. Only the kinds' cores run threads |
+| `hold_ns`, `think_ns`, `patience_ns` | optional: these replace the workload's |
+| `wait_ns` | optional: this replaces `--wait-ns` |
+| `data` | optional: for each region, a turn reads `read` lines in a row and writes the next `write`. Both default to 0. Without `data`, it writes `touched` |
+
+All kinds share the workload's `turns`, and readers hold the lock alone too. Several cores may have a
+copy of a line. A read moves it from the nearest, unless the core has one. A write pays for one move
+from the farthest other copy, and leaves only its own.
+
+`tune` holds each kind to its own target, so give a thread its own kind if the others' waits could hide
+its starving. A kind that had no turn misses.
+```
+$ out/nearby tune examples/kinds.json --wait-ns 25000 --percentile 99 --no-passive
+setting      socket moves  core moves    cost ns  saved  timeouts  update p99 ns  lookup p99 ns  net p99 ns  target
+plain queue        36,474      28,329  4,716,828   0.0%         0          4,817          5,448       4,874     met
+--limits 1         40,596      24,529  5,165,868  -9.5%         0          5,095          5,735       5,040     met
+--limits 4         33,720      31,408  4,423,296   6.2%         0          4,658          5,204       4,674     met
+--limits 16        15,714      43,069  2,402,508  49.1%         0          8,440          8,749       8,808     met
+--limits 64         5,280      48,397  1,214,364  74.3%         0         17,755         18,429      18,977  missed
+
+recommended  --limits 16
+cost         2,402,508 ns, which saves 49.1% of a plain queue's
+waiting      update p99 8,440 ns, within 25,000
+waiting      lookup p99 8,749 ns, within 25,000
+waiting      net p99 8,808 ns, within 10,000
+```
+`run examples/kinds.json --limits 16` ends with this table. A trace gains the columns `reads` and `kind`.
+```
+kind    threads  turns  timeouts    cost ns  median ns  p99 ns  longest ns
+update        2  2,612         0  1,023,300        522   8,440       9,066
+lookup        5  6,799         0  1,145,892      1,008   8,749       9,888
+net           1    589         0    233,316      5,632   8,808       9,069
+```
 
 ## What's proved, and what's tested
 **Proved of the lock,** for any tree, any setting and any order of the threads' steps, with timeouts
@@ -86,16 +136,19 @@ tested. A handoff has no bound on its steps: threads that keep joining, and givi
 lock reaches them, can keep it from a waiter. That can't happen on the simulated clock.
 
 **Proved of the reports**
-- The counts of moved lines, each turn's cost and the total are exactly those of the recorded writes.
-  Each write is recorded under its turn's core, and a turn has as many as the description says.
+- The counts of moved lines, each turn's cost and the total are exactly those of the recorded reads and
+  writes. Each is recorded under its turn's core, and a turn has as many of each as its kind says.
+- Each thread is of one kind. A kind's turns, timeouts and cost are those of its own threads, and the
+  kinds' add up to the totals.
 - A record goes by the description's hierarchy and prices, and no turn changes those.
 - A run's lock is built with the limits and the passive list that it's reported under.
-- A trial met the target exactly when its wait at the target's percentile is within the target.
-- The recommended trial met the target, going by its own recorded waits. There's a recommendation
-  whenever a trial met the target, and no such trial cost less.
+- A trial met the target exactly when every kind had a turn, and each kind's wait at the percentile
+  is within its own target.
+- The recommended trial met every kind's target, going by its own recorded waits. There's a
+  recommendation whenever a trial did so, and no such trial cost less.
 
-Choosing a turn's lines, timing the waits, getting the record back from the threads, and printing the
-numbers and the trace are only tested.
+Filling in a kind's values from the file, choosing a turn's lines, timing the waits, getting the record
+back from the threads, choosing `closest`, and printing the numbers and the trace are only tested.
 
 **Proved of the simulated clock:** when it wakes the threads that are due, it never wakes both a holder
 to end its turn and a waiter to time out. Which goes first, and that runs repeat, is only tested.
@@ -116,7 +169,8 @@ notes. How it notes a wait or the end of a turn is only tested.
   that has no threads.
 - test/audit.py works out the reported costs, waits and timeouts again from real runs' traces, and
   checks the pauses, the lines, the limits and both bounds on waiting there. It also checks that
-  `tune` gives the same bytes on one processor as on all, and that `run` agrees with each row.
+  `tune` gives the same bytes on one processor as on all, and that `run` agrees with each row. It does
+  all of that both with kinds and without.
 
 To read the lock, start with src/lock.stet. Each of its queues has a short latch of its own, in place
 of atomic words, so its real speed says nothing about a production lock's.
