@@ -1,9 +1,7 @@
 # Notes
 
 ## Open questions about the spec
-- Should a kind be able to wait without a timeout when the workload has `patience_ns`? For now it
-  can't: `null` means that an optional field is left out, as elsewhere, so the workload's applies. To
-  get that effect, give `patience_ns` to the other kinds and not to the workload.
+None.
 
 ## Rules that must always hold
 1. Only one thread holds the lock, even when waiters time out during a handoff.
@@ -14,11 +12,12 @@
    group's turns.
 4. Reported transfer costs match the recorded order of reads and writes exactly, and the kinds' turns,
    timeouts and costs add up to the totals.
-5. A recommended setting met every kind's target in its trial, and no setting that did so cost less.
-   Without `kinds`, all threads are one kind.
+5. A recommended setting met every kind's target in its trials, taken together, and no setting that did
+   so cost less. Without `kinds`, all threads are one kind.
 6. The same description and flags always give the same report and trace from `run` and from `tune`.
-7. Running a recommended setting, or any other row of `tune`, gives the very cost and waits that
-   `tune` showed for it.
+7. Running a recommended setting, or any other row of `tune`, with the same `--seeds` gives the very
+   cost and waits that `tune` showed for it.
+8. With `--seeds`, each sum is exactly what separate runs, one for each seed, add up to.
 
 ## Other rules
 - A thread waits from when it has finished joining the queues until it starts to give up. One that
@@ -52,14 +51,19 @@
 - Kinds' names are case-sensitive. A region needs a valid `touched` even if every kind has `data`.
 - Only threads go passive, never groups. A passive thread is served at once if its queue is empty.
 - "The least data" is the least transfer cost, and not the fewest lines moved.
-- A saving comes from one trial of each setting, with the description's seed.
+- With `--seeds`, a target goes by the turns of all the trials together. So a setting can meet it though
+  one seed alone would miss at that percentile, or gives a kind no turn.
+- A description has to be valid for one trial before `--seeds` is held against the caps. If it isn't,
+  the message names the file, and not the flag.
+- `null` means that an optional field is left out, so a kind can't turn off the workload's `patience_ns`.
+  `seed`, `read` and `write`, whose defaults are numbers, refuse `null`.
 - `tune` tries no inner limit above an outer one. The plain queue is a candidate too, and of two
   trials that cost the same, the one listed first is recommended.
 - `tune --trace` saves nothing if no setting met the target.
 - `stress` uses only the workload's or the kinds' cores, and picks its own timeouts, of up to 200
   microseconds. Each thread holds its first turn for that long, so that a line forms. If nobody timed
   out, as with a single thread, the report says so.
-- So that totals fit, a time in the description is at most one second, a trial has at most 100 million
-  turns and 2^32 reads and writes, and a region at most 2^32 lines. Each kind is counted as if it took
-  every turn, and `touched` counts only for a kind without `data`. There are no further caps on memory
-  or time.
+- So that totals fit, a time in the description is at most one second, a setting's trials together have
+  at most 100 million turns and 2^32 reads and writes, and a region at most 2^32 lines. Each kind is
+  counted as if it took every turn, and `touched` counts only for a kind without `data`. The last seed
+  is at most 2^63 − 1. There are no further caps on memory or time.
