@@ -153,6 +153,11 @@ pub fn Journal.touches_of(self, turn: Size) -> [Touch] {
 
 pub fn Journal.timeouts(self) -> Int { @turns.sum(turn => turn.request.timeouts) }
 
+pub fn Journal.elapsed_ns(self) -> Int {
+  last = @turns.last() else panic("a trial has a turn")
+  last.began_ns + last.transfer_ns + @kinds[find_kind(@kinds, last.request.core)].hold_ns
+}
+
 pub data Tally { turns: Int = 0, timeouts: Int = 0, cost_ns: Int = 0 }
 
 // Returns an item for each kind.

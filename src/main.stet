@@ -6,8 +6,9 @@ import ./description { Description }
 import ./options { Command, Counts, Run, Stress, Tune, default_rotate }
 import ./policy { Policy }
 import ./report
+import ./series { Series }
 import ./stress
-import ./trial { Trial }
+import ./trial
 import ./tuning { Search }
 import ./wait_list { Count, Sidelining }
 
@@ -40,8 +41,8 @@ fn run_once(file: Path, flags: Run) {
   trace_file = flags.trace?.path()
   check_distinct(file, trace_file)
 
-  outcome = trial.run(description, policy)
-  print(report.of_trial(description, outcome))
+  outcome = Series { trials: [trial.run(description, policy)] }
+  print(report.of_series(description, outcome))
   save_trace(trace_file, description, outcome)
 }
 
@@ -52,7 +53,7 @@ fn run_search(file: Path, flags: Tune) {
 
   var search = Search.new(description.kinds, flags.wait_ns, flags.percentile)
   for policy in flags.grid().policies(description.group_levels().size) {
-    search.add(trial.run(description, policy))
+    search.add(Series { trials: [trial.run(description, policy)] })
   }
 
   print(report.of_search(description, search))
@@ -91,9 +92,10 @@ fn check_distinct(file: Path, trace_file: Path?) {
   }
 }
 
-fn save_trace(trace_file: Path?, description: Description, outcome: Trial) {
+fn save_trace(trace_file: Path?, description: Description, outcome: Series) {
   path = trace_file else return
-  io.save_or_print(path, add => report.write_trace(description, outcome.journal, add)) catch e {
+  [only] = outcome.trials else panic("a trace is of one trial")
+  io.save_or_print(path, add => report.write_trace(description, only.journal, add)) catch e {
     fail Failure.lost_output("the trace wasn't saved: {e}")
   }
 }

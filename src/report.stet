@@ -5,8 +5,8 @@ import ./caches { Touch }
 import ./description { Description }
 import ./journal { Journal }
 import ./policy { Policy }
+import ./series { Series }
 import ./stress
-import ./trial { Trial }
 import ./tuning { Search, Summary, Target }
 import ./waits { Percentile, Waits, whole }
 
@@ -22,45 +22,41 @@ pub fn of_stress(description: Description, totals: stress.Totals) -> Text {
     """
 }
 
-pub fn of_trial(description: Description, trial: Trial) -> Text {
-  journal = trial.journal
-  caches = journal.caches
-  waits = Waits.of(journal.turns, description.cores) else panic("a trial has a turn")
+pub fn of_series(description: Description, series: Series) -> Text {
+  waits = Waits.of(series, description.cores) else panic("a trial has a turn")
   median = waits.at(50).with_commas()
   p99 = waits.at(99).with_commas()
   longest = waits.at(100).with_commas()
-  last = journal.turns.last() else panic("a trial has a turn")
-  elapsed_ns = last.began_ns + last.transfer_ns + description.kind_of(last.request.core).hold_ns
 
+  moves = series.moves()
   var rows: List<List<Text>> = [["moved to another", "lines", "ns each", "cost ns"]]
   for index, level in description.levels {
-    moves = caches.moves[index]
-    numbers = [moves, level.transfer_ns, moves * level.transfer_ns]
+    numbers = [moves[index], level.transfer_ns, moves[index] * level.transfer_ns]
     rows.push([level.name] + numbers.map(number => number.with_commas()))
   }
 
-  rows.push(["total", caches.moves.sum().with_commas(), "", caches.cost_ns.with_commas()])
+  rows.push(["total", moves.sum().with_commas(), "", series.cost_ns().with_commas()])
   overall = """
-    setting   {flags_of(trial.policy)}
+    setting   {flags_of(series.policy())}
     threads   {description.cores.size}
-    turns     {journal.turns.size.with_commas()} in {elapsed_ns.with_commas()} ns
-    timeouts  {journal.timeouts().with_commas()}
+    turns     {series.turn_count().with_commas()} in {series.elapsed_ns().with_commas()} ns
+    timeouts  {series.timeouts().with_commas()}
     wait ns   median {median}, p99 {p99}, longest {longest}
 
     {table_of(rows)}
     """
 
-  if description.lists_kinds() { "{overall}\n{kinds_table(journal)}" } else { overall }
+  if description.lists_kinds() { "{overall}\n{kinds_table(description, series)}" } else { overall }
 }
 
-fn kinds_table(journal: Journal) -> Text {
+fn kinds_table(description: Description, series: Series) -> Text {
   var rows: List<List<Text>> = [
     ["kind", "threads", "turns", "timeouts", "cost ns", "median ns", "p99 ns", "longest ns"],
   ]
-  for index, tally in journal.tallies() {
-    kind = journal.kinds[index]
+  for index, tally in series.tallies() {
+    kind = description.kinds[index]
     numbers = [kind.cores.size, tally.turns, tally.timeouts, tally.cost_ns]
-    waits = Waits.of(journal.turns, kind.cores)
+    waits = Waits.of(series, kind.cores)
     percentiles: List<Percentile> = [50, 99, 100]
     rows.push(
       [kind.name]
@@ -82,7 +78,7 @@ fn table_of(rows: [List<Text>]) -> Text {
   unicode.format_table(rows, alignments)
 }
 
-// A row for each trial, and then the verdict. The first trial is the plain queue's.
+// A row for each setting, and then the verdict. The first setting is the plain queue.
 pub fn of_search(description: Description, search: Search) -> Text {
   plain_cost_ns = search.summaries[0].cost_ns
   wait_names = List.filled_by(search.targets.size, index => {
@@ -98,11 +94,11 @@ pub fn of_search(description: Description, search: Search) -> Text {
   rows = [heading] + search.summaries.map(summary => summary_row(summary, plain_cost_ns))
   var verdict = List<List<Text>>()
   waits_ns = if search.best is some(best) {
-    cost_ns = best.journal.caches.cost_ns
+    cost_ns = best.cost_ns()
     saved = saving(cost_ns, plain_cost_ns)
-    verdict.push(["recommended", flags_of(best.policy)])
+    verdict.push(["recommended", flags_of(best.policy())])
     verdict.push(["cost", "{cost_ns.with_commas()} ns, which saves {saved} of a plain queue's"])
-    search.targets.map(target => target.measure(best.journal.turns))
+    search.targets.map(target => target.measure(best))
   } else {
     closest = search.closest()
     verdict.push(["closest", flags_of(closest.policy)])

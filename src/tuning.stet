@@ -1,9 +1,8 @@
-// Which settings to try, and which of their trials to recommend.
+// Which settings to try, and which of them to recommend.
 import ./description { Kind }
 import ./hierarchy { Core }
-import ./journal { Turn }
 import ./policy { Policy }
-import ./trial { Trial }
+import ./series { Series, turns_of }
 import ./wait_list { Count, Sidelining }
 import ./waits { Percentile, Waits, whole }
 
@@ -11,29 +10,29 @@ import ./waits { Percentile, Waits, whole }
 // percent of their turns have to begin within `wait_ns` of being asked for.
 pub data Target { cores: List<Core>, wait_ns: Size, percentile: Percentile }
 
-pub fn Target.is_met_by(self, turns: [Turn]) -> Bool {
+pub fn Target.is_met_by(self, series: Series) -> Bool {
   // A kind misses only if it had no turn, or more of its waits were too long than the percentile
   // leaves room for.
-  spec own = turns.filter(turn => @cores.has(turn.request.core))
+  spec own = turns_of(series.trials).filter(turn => @cores.has(turn.request.core))
   claim result
     == (own.size > 0
       and own.count(turn => turn.began_ns - turn.request.asked_ns > @wait_ns) * 100_000
         <= own.size * (100_000 - @percentile.units))
 
-  taken = turns.count(turn => @cores.has(turn.request.core))
-  on_time = turns.count(turn => @cores.has(turn.request.core) and turn.wait_ns() <= @wait_ns)
+  taken = series.count(turn => @cores.has(turn.request.core))
+  on_time = series.count(turn => @cores.has(turn.request.core) and turn.wait_ns() <= @wait_ns)
   taken > 0 and on_time * whole.units >= taken * @percentile.units
 }
 
 // Returns the wait at the target's percentile, which is what a report shows beside the verdict, or
 // none if the kind had no turn.
-pub fn Target.measure(self, turns: [Turn]) -> Int? {
-  claim (result is some(wait) and wait <= @wait_ns) == @is_met_by(turns)
+pub fn Target.measure(self, series: Series) -> Int? {
+  claim (result is some(wait) and wait <= @wait_ns) == @is_met_by(series)
 
-  waits = try Waits.of(turns, @cores)
+  waits = try Waits.of(series, @cores)
   wait_ns = waits.at(@percentile)
 
-  spec own = turns.filter(turn => @cores.has(turn.request.core))
+  spec own = turns_of(series.trials).filter(turn => @cores.has(turn.request.core))
   spec on_time = waits.sorted_ns.count(wait => wait <= @wait_ns)
   prove own.size == waits.sorted_ns.size
   prove own.count(turn => turn.began_ns - turn.request.asked_ns > @wait_ns) == own.size - on_time
@@ -42,7 +41,7 @@ pub fn Target.measure(self, turns: [Turn]) -> Int? {
   wait_ns
 }
 
-// What's kept of each trial. `waits_ns` has each target's measure of it.
+// What's kept of each series. `waits_ns` has each target's measure of it.
 pub data Summary {
   policy: Policy,
   moves: List<Int>,
@@ -52,16 +51,16 @@ pub data Summary {
   is_on_target: Bool,
 }
 
-// The trials so far. Only the best keeps its whole record, so memory doesn't grow with the search.
+// The settings so far. Only the best keeps its records, so memory doesn't grow with the search.
 pub type Search {
   pub readonly targets: List<Target>,
   pub readonly summaries: List<Summary> = [],
-  pub readonly best: Trial? = none,
+  pub readonly best: Series? = none,
 }
-  // The recommended trial met every kind's target, going by its own recorded turns.
-  claim if @best is some(trial) {
+  // The recommended setting met every kind's target, going by its own trials' recorded turns.
+  claim if @best is some(series) {
     every target in @targets {
-      own = trial.journal.turns.filter(turn => target.cores.has(turn.request.core))
+      own = turns_of(series.trials).filter(turn => target.cores.has(turn.request.core))
       on_time = own.count(turn => turn.began_ns - turn.request.asked_ns <= target.wait_ns)
       own.size > 0 and on_time * 100_000 >= own.size * target.percentile.units
     }
@@ -72,10 +71,10 @@ pub type Search {
     summary.is_on_target == are_within(summary.waits_ns, @targets)
   }
 
-  // There's a recommendation if any trial met the target, and none that did cost less.
+  // There's a recommendation if any setting met the target, and none that did cost less.
   claim every summary in @summaries {
     if summary.is_on_target {
-      @best is some(trial) and trial.journal.caches.cost_ns <= summary.cost_ns
+      @best is some(series) and series.cost_ns() <= summary.cost_ns
     }
   }
 
@@ -98,30 +97,26 @@ pub fn Search.new(kinds: [Kind], wait_ns: Size, percentile: Percentile) -> Searc
   Search { targets }
 }
 
-// Of two trials that cost the same, the earlier is kept.
-pub fn Search.add(edit self, take trial: Trial) {
+// Of two settings that cost the same, the earlier is kept.
+pub fn Search.add(edit self, take series: Series) {
   claim @targets == old @targets
   claim @summaries.size == (old @summaries).size + 1 and (old @summaries).is_prefix_of(@summaries)
   claim @summaries.last() is some(summary)
-    and summary.policy == (old trial).policy
-    and summary.cost_ns == (old trial).journal.caches.cost_ns
-    and summary.moves == (old trial).journal.caches.moves
-    and summary.waits_ns == @targets.map(target => target.measure((old trial).journal.turns))
-    and summary.is_on_target == @targets.all(target => target.is_met_by((old trial).journal.turns))
-  claim identical(@best, old @best) or identical(@best, some(old trial))
+    and summary.policy == (old series).policy()
+    and summary.cost_ns == (old series).cost_ns()
+    and summary.moves == (old series).moves()
+    and summary.waits_ns == @targets.map(target => target.measure(old series))
+    and summary.is_on_target == @targets.all(target => target.is_met_by(old series))
+  claim identical(@best, old @best) or identical(@best, some(old series))
 
-  summary = summarize(trial, @targets)
-  is_cheaper = if @best is some(best) {
-    summary.cost_ns < best.journal.caches.cost_ns
-  } else {
-    true
-  }
+  summary = summarize(series, @targets)
+  is_cheaper = if @best is some(best) { summary.cost_ns < best.cost_ns() } else { true }
 
-  if summary.is_on_target and is_cheaper { @best = trial }
+  if summary.is_on_target and is_cheaper { @best = series }
   @summaries.push(summary)
 }
 
-// Returns the first trial whose greatest excess over a kind's target is least.
+// Returns the first setting whose greatest excess over a kind's target is least.
 pub fn Search.closest(self) -> read Summary {
   @summaries.min_by(summary => greatest_excess_ns(summary, @targets))
     else panic("a search has a trial")
@@ -138,15 +133,14 @@ fn greatest_excess_ns(summary: Summary, targets: [Target]) -> Int {
   greatest
 }
 
-fn summarize(trial: Trial, targets: [Target]) -> Summary {
-  journal = trial.journal
+fn summarize(series: Series, targets: [Target]) -> Summary {
   Summary {
-    policy: trial.policy,
-    moves: journal.caches.moves,
-    cost_ns: journal.caches.cost_ns,
-    timeouts: journal.timeouts(),
-    waits_ns: targets.map(target => target.measure(journal.turns)),
-    is_on_target: targets.all(target => target.is_met_by(journal.turns)),
+    policy: series.policy(),
+    moves: series.moves(),
+    cost_ns: series.cost_ns(),
+    timeouts: series.timeouts(),
+    waits_ns: targets.map(target => target.measure(series)),
+    is_on_target: targets.all(target => target.is_met_by(series)),
   }
 }
 

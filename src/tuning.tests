@@ -1,26 +1,16 @@
 import ./description
-import ./journal { Journal, Request }
+import ./made_up { series_of }
 
 const small: [u8] = embed "../examples/small.json"
 
-// A made-up trial, which is known by its `name`. Each turn is a core and how long it waited.
-fn trial_of(name: Count, turns: [(Int, Int)]) -> Trial {
-  var journal = Journal.new(description.parse(small.replace(`"lines": 4`, `"lines": 2`)))
-  for (core, wait) in turns {
-    _ = journal.add_turn(Request { core, asked_ns: 5, queued_ns: 5, timeouts: 0 }, 5 + wait)
-  }
-
-  Trial { policy: Policy { limits: [name] }, journal }
-}
-
 fn recommended(wait_ns: Size, percentile: Percentile) -> Count? {
   var search = Search.new(description.parse(small).kinds, wait_ns, percentile)
-  search.add(trial_of(1, [(0, 10), (6, 10)]))
-  search.add(trial_of(2, [(0, 5), (1, 90)]))
-  search.add(trial_of(3, [(0, 20), (3, 20)]))
-  search.add(trial_of(4, [(3, 15), (0, 20)]))
+  search.add(series_of(1, [[(0, 10), (6, 10)]]))
+  search.add(series_of(2, [[(0, 5), (1, 90)]]))
+  search.add(series_of(3, [[(0, 20), (3, 20)]]))
+  search.add(series_of(4, [[(3, 15), (0, 20)]]))
   expect search.summaries.map(summary => summary.cost_ns) == [200, 20, 60, 60]
-  (try search.best).policy.limits[0]
+  (try search.best).policy().limits[0]
 }
 
 test recommended {
@@ -38,11 +28,11 @@ test "the wait that's shown agrees with the verdict" (
   wait_ns: u8,
   percentile: Percentile,
 ) {
-  trial = trial_of(1, ([first] + rest).map(wait => (0, Int(wait))))
-  summary = summarize(trial, [Target { cores: [0], wait_ns, percentile }])
+  series = series_of(1, [([first] + rest).map(wait => (0, Int(wait)))])
+  summary = summarize(series, [Target { cores: [0], wait_ns, percentile }])
   shown_ns = summary.waits_ns[0] else panic("core 0 had a turn")
   expect summary.is_on_target == (shown_ns <= wait_ns)
-  expect Target { cores: [0], wait_ns: shown_ns, percentile }.is_met_by(trial.journal.turns)
+  expect Target { cores: [0], wait_ns: shown_ns, percentile }.is_met_by(series)
 }
 
 test "the grid has the plain queue, and each nesting of limits, with and without passive lists" {
@@ -60,7 +50,7 @@ fn search_of(trials: [List<(Int, Int)>]) -> Search {
   kinds = `"kinds": [{"name": "a", "cores": [0, 1]}, {"name": "b", "cores": [6], "wait_ns": 10}]`
   machine = description.parse(small.replace(`"cores": [0, 1, 2, 3, 6, 9]`, kinds))
   var search = Search.new(machine.kinds, 100, 50)
-  for index, turns in trials { search.add(trial_of(index + 1, turns)) }
+  for index, turns in trials { search.add(series_of(index + 1, [turns])) }
   search
 }
 
@@ -72,7 +62,7 @@ test "other kinds' short waits don't hide one that's starved or shut out" {
   ])
 
   expect search.summaries.map(summary => summary.is_on_target) == [false, false, true]
-  expect search.best is some(best) and best.policy.limits == [3]
+  expect search.best is some(best) and best.policy().limits == [3]
 }
 
 fn closest_of(first: List<(Int, Int)>, second: List<(Int, Int)>) -> Count {
@@ -85,4 +75,11 @@ test closest_of {
   [(0, 130), (6, 39)], [(0, 0), (6, 40)]   => 1
   [(0, 0)], [(0, 0), (6, 1 << 62)]         => 2
   [(0, 900)], [(0, 0)]                     => 1
+}
+
+test "a target goes by all the trials' turns, even if one trial alone would miss it" {
+  series = series_of(1, [[(0, 50)], [(6, 1)], [(0, 10), (0, 5), (0, 7)]])
+  target = Target { cores: [0], wait_ns: 10, percentile: 75 }
+  expect target.is_met_by(series) and target.measure(series) == 10
+  expect not Target { ..target, percentile: 75.001 }.is_met_by(series)
 }

@@ -1,6 +1,6 @@
-// Percentiles of a trial's waits.
+// Percentiles of the waits in a setting's trials.
 import ./hierarchy { Core }
-import ./journal { Turn }
+import ./series { Series, turns_of }
 
 pub type Percent = Decimal(3)
 pub type Percentile = Percent where 0 < it <= 100
@@ -13,8 +13,8 @@ pub type Waits { pub readonly sorted_ns: List<Int> } where sorted_ns.size > 0
   }
 
 // Returns the waits of these cores' threads, or none if they had no turn.
-pub fn Waits.of(turns: [Turn], cores: [Core]) -> Waits? {
-  spec own = turns.filter(turn => cores.has(turn.request.core))
+pub fn Waits.of(series: Series, cores: [Core]) -> Waits? {
+  spec own = turns_of(series.trials).filter(turn => cores.has(turn.request.core))
   claim (result is none) == own.is_empty()
   claim if result is some(waits) {
     is_permutation(waits.sorted_ns, own.map(turn => turn.began_ns - turn.request.asked_ns))
@@ -25,8 +25,10 @@ pub fn Waits.of(turns: [Turn], cores: [Core]) -> Waits? {
   }
 
   var sorted_ns = List<Int>()
-  for turn in turns {
-    if cores.has(turn.request.core) { sorted_ns.push(turn.wait_ns()) }
+  for trial in series.trials {
+    for turn in trial.journal.turns {
+      if cores.has(turn.request.core) { sorted_ns.push(turn.wait_ns()) }
+    }
   }
 
   if sorted_ns.is_empty() { return none }
