@@ -2,14 +2,16 @@
 import json { Json }
 import ./hierarchy { Core, CoreCount, Hierarchy, cores_in, max_cores }
 
-// This limit and the ranges below keep the simulated clock and the total cost within an Int.
+// These limits and the ranges below keep the simulated clock and the total cost within an Int.
+const max_turns = 100_000_000
 const max_touches = 1 << 32
 
 pub type Nanos = Int where 0 <= it <= 1_000_000_000
 pub type PositiveNanos = Int where 1 <= it <= 1_000_000_000
-pub type Turns = Int where 1 <= it <= 100_000_000
+pub type Turns = Int where 1 <= it <= max_turns
 pub type LineCount = Int where 1 <= it <= 1 << 32
 pub type TouchCount = Int where 0 <= it <= max_touches
+pub type SeedCount = Int where 1 <= it <= 100
 
 // There are `count` of these in each unit of the level above, and it takes `transfer_ns` to move a
 // cache line from one of them to another.
@@ -195,6 +197,22 @@ spec fn fits(kind: Kind, workload: Workload) -> Bool {
       access.read + access.write <= workload.data[index].lines
     })
     and workload.turns * kind.data.sum(access => access.read + access.write) <= 1 << 32
+}
+
+// Fails unless a setting can have this many trials, with consecutive seeds.
+pub fn Description.check_seeds(self, count: SeedCount) {
+  if @workload.seed.checked_add(count - 1) is none {
+    fail Invalid { reason: "the last seed would be over {Int.max_value()}" }
+  }
+
+  turns = Turns.of(count * @workload.turns)
+    else fail Invalid { reason: "the trials have more than {max_turns.with_commas()} turns in all" }
+  together = Workload { ..@workload, turns }
+  for kind in @kinds { check_data(kind, together) }
+}
+
+pub fn Description.with_seed(self, seed: Int) -> Description {
+  Description { ..self, workload: Workload { ..@workload, seed } }
 }
 
 // Returns the position of the kind whose thread runs on the core.

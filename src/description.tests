@@ -116,3 +116,27 @@ test "each kind may read and write exactly 2^32 lines, as if it took every turn"
     reason: "kind b could touch more than 4,294,967,296 lines in all",
   }
 }
+
+test "a kind's null leaves the workload's patience in place" {
+  expect with_kinds(`{"name": "a", "cores": [0], "patience_ns": null}`).kinds[0].patience_ns == 900
+}
+
+fn seeds_refusal(description: Description, count: SeedCount) -> Text {
+  description.check_seeds(count) catch e { return e.reason }
+  "accepted"
+}
+
+test "a setting's trials may have exactly 100 million turns together" {
+  expect seeds_refusal(example_with("10000", "1000000"), 100) == "accepted"
+  expect seeds_refusal(example_with("10000", "1000001"), 100)
+    == "the trials have more than 100,000,000 turns in all"
+}
+
+test "each kind may read and write exactly 2^32 lines in a setting's trials together" {
+  kinds = `"kinds": [{"name": "a", "cores": [0]},`
+    + `{"name": "b", "cores": [1], "data": [{"write": 1}, {"read": 65535}]}], "turns": 1024`
+  description =
+    parse(example.replace(`"turns": 10000`, kinds).replace(`"lines": 16`, `"lines": 65536`))
+  expect seeds_refusal(description, 64) == "accepted"
+  expect seeds_refusal(description, 65) == "kind b could touch more than 4,294,967,296 lines in all"
+}

@@ -2,7 +2,7 @@
 import cli
 import io
 import system
-import ./description { Description }
+import ./description { Description, SeedCount }
 import ./options { Command, Counts, Run, Stress, Tune, default_rotate }
 import ./policy { Policy }
 import ./report
@@ -39,10 +39,11 @@ fn run_once(file: Path, flags: Run) {
   description = load(file)
   policy = policy_of(description, flags.limits, flags.active, flags.rotate)
   trace_file = flags.trace?.path()
+  check_seeds(description, flags.seeds, trace_file)
   check_distinct(file, trace_file)
 
-  outcome = Series { trials: [trial.run(description, policy)] }
-  print(report.of_series(description, outcome))
+  outcome = series.run(description, policy, flags.seeds)
+  print(report.of_seeds(description, flags.seeds) + report.of_series(description, outcome))
   save_trace(trace_file, description, outcome)
 }
 
@@ -82,6 +83,14 @@ fn policy_of(description: Description, limits: Counts?, active: Count?, rotate: 
   if active is none and rotate is not none { fail Failure.bad_input("--rotate needs --active") }
   sidelining = active.map(count => Sidelining { active: count, rotate: rotate else default_rotate })
   Policy { limits: limits?.items else [], sidelining }
+}
+
+fn check_seeds(description: Description, seeds: SeedCount, trace_file: Path?) {
+  if seeds > 1 and trace_file is not none {
+    fail Failure.bad_input("--trace saves one trial, so it can't go with --seeds {seeds}")
+  }
+
+  description.check_seeds(seeds) catch e { fail Failure.bad_input("--seeds {seeds}: {e.reason}") }
 }
 
 fn check_distinct(file: Path, trace_file: Path?) {

@@ -476,3 +476,122 @@ test "a kind that had no turn misses its target" with scenarios {
     expect run_command("tune kinds.json {flags}") == no_setting_met(stdout)
   })
 }
+
+// Two sockets of `width` cores, and a workload with these fields.
+fn write_sockets(width: Int, fields: [Str]) {
+  source = """
+    \{
+      "machine": [
+        \{ "name": "socket", "count": 2, "transfer_ns": 100 },
+        \{ "name": "core", "count": {width}, "transfer_ns": 10 }
+      ],
+      "workload": \{ "hold_ns": 100, {fields.join(", ")} }
+    }
+    """
+
+  scenarios.write_file("d.json", source)
+}
+
+const one_busy_line = `"think_ns": 0, "data": [{"lines": 1, "touched": 1}]`
+
+test "run takes several seeds' trials together" with scenarios {
+  with_tool(() => {
+    write_sockets(2, [`"turns": 6`, one_busy_line])
+    stdout = """
+      seeds 1 to 3, taken together
+
+      setting   plain queue
+      threads   4
+      turns     18 in 2,760 ns
+      timeouts  0
+      wait ns   median 300, p99 600, longest 600
+
+      moved to another  lines  ns each  cost ns
+      socket                9      100      900
+      core                  6       10       60
+      total                15               960
+
+      """
+
+    expect run_command("run d.json --seeds 3") == CommandResult { stdout }
+  })
+}
+
+test "run takes each kind's turns together too, and counts its threads once" with scenarios {
+  with_tool(() => {
+    write_sockets(2, [
+      `"turns": 12, "think_ns": 50, "seed": -1, "data": [{"lines": 4, "touched": 2}]`,
+      `"kinds": [{"name": "update", "cores": [0, 2], "hold_ns": 200}`,
+      `{"name": "lookup", "cores": [1, 3], "patience_ns": 400, "data": [{"read": 3}]}]`,
+    ])
+
+    stdout = """
+      seeds -1 to 0, taken together
+
+      setting   --limits 2
+      threads   4
+      turns     24 in 6,617 ns
+      timeouts  17
+      wait ns   median 577, p99 1,427, longest 1,427
+
+      moved to another  lines  ns each  cost ns
+      socket               28      100    2,800
+      core                 17       10      170
+      total                45             2,970
+
+      kind    threads  turns  timeouts  cost ns  median ns  p99 ns  longest ns
+      update        2     12         0    1,750        561     808         808
+      lookup        2     12        17    1,220        941   1,427       1,427
+
+      """
+
+    expect run_command("run d.json --limits 2 --seeds 2") == CommandResult { stdout }
+  })
+}
+
+const commands_with_seeds: List<Str> = ["run d.json"]
+
+test "only one seed can have a trace, and naming it changes nothing" with scenarios {
+  command = each(commands_with_seeds)
+  with_tool(() => {
+    write_sockets(2, [`"turns": 6`, one_busy_line])
+    expect run_command("{command} --seeds 2 --trace t.csv")
+      == refused("--trace saves one trial, so it can't go with --seeds 2")
+    expect read_file("t.csv") is none
+
+    usual = run_command("{command} --trace usual.csv")
+    expect run_command("{command} --seeds 1 --trace t.csv") == usual and usual.exit_code == 0
+    expect read_file("t.csv") == read_file("usual.csv")
+  })
+}
+
+test "too many seeds, or too many turns for them, are bad input" with scenarios {
+  command = each(commands_with_seeds)
+  with_tool(() => {
+    write_sockets(2, [`"turns": 6`, one_busy_line])
+    result = run_command("{command} --seeds {each(0, 101)}")
+    expect result.exit_code == 2 and result.stdout == "" and result.stderr.contains("--seeds")
+
+    write_sockets(2, [`"turns": 50000001`, one_busy_line])
+    expect run_command("{command} --seeds 2")
+      == refused("--seeds 2: the trials have more than 100,000,000 turns in all")
+  })
+}
+
+test "the last seed may be the largest that a description can give" with scenarios {
+  command = each(commands_with_seeds)
+  with_tool(() => {
+    write_sockets(2, [`"turns": 6, "seed": 9223372036854775806`, one_busy_line])
+    expect run_command("{command} --seeds 2").stdout.lines()[0]
+      == "seeds 9223372036854775806 to 9223372036854775807, taken together"
+    expect run_command("{command} --seeds 3")
+      == refused("--seeds 3: the last seed would be over 9223372036854775807")
+  })
+}
+
+test "stress doesn't take --seeds" with scenarios {
+  with_tool(() => {
+    result = run_command("stress small.json --seeds 1")
+    expect result.exit_code == 2 and result.stderr.contains("--seeds")
+  })
+}

@@ -1,6 +1,6 @@
 // The command line.
 import cli
-import ./description { Turns }
+import ./description { SeedCount, Turns }
 import ./tuning { Grid }
 import ./wait_list { Count }
 import ./waits { Percentile }
@@ -16,9 +16,10 @@ pub type Command =
 pub Command is cli.Cli
 
 pub data Run {
-  limits: Counts?,   // consecutive turns for each level of groups, as in 64,8; else one plain queue
-  active: Count?,    // how many threads may queue in an innermost group; the rest go passive
-  rotate: Count?,    // how many turns may overtake the eldest passive thread (16 by default)
+  limits: Counts?,  // consecutive turns for each level of groups, as in 64,8; else one plain queue
+  active: Count?,  // how many threads may queue in an innermost group; the rest go passive
+  rotate: Count?,  // how many turns may overtake the eldest passive thread (16 by default)
+  seeds: SeedCount = 1,  // take this many trials together, with seeds from the description's up
   trace: cli.File?,  // save the recorded order, as CSV
 }
 

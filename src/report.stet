@@ -2,7 +2,7 @@
 import io
 import unicode
 import ./caches { Touch }
-import ./description { Description }
+import ./description { Description, SeedCount }
 import ./journal { Journal }
 import ./policy { Policy }
 import ./series { Series }
@@ -20,6 +20,12 @@ pub fn of_stress(description: Description, totals: stress.Totals) -> Text {
     No two threads held the lock at once, and no group went over its limit while another waited.
     {caveat}
     """
+}
+
+// The heading that a report has if it's of several seeds.
+pub fn of_seeds(description: Description, seeds: SeedCount) -> Text {
+  first = description.workload.seed
+  if seeds == 1 { "" } else { "seeds {first} to {first + (seeds - 1)}, taken together\n\n" }
 }
 
 pub fn of_series(description: Description, series: Series) -> Text {

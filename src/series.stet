@@ -1,9 +1,19 @@
-// One setting's trials, taken together.
+// One setting's trials, one for each seed, taken together.
+import ./description { Description, SeedCount }
 import ./journal { Tally, Turn }
 import ./policy { Policy }
 import ./trial { Trial }
 
 pub data Series { trials: List<Trial> } where trials.size > 0
+
+pub fn run(description: Description, policy: Policy, seeds: SeedCount) -> Series {
+  var trials = List<Trial>()
+  for offset in 0..seeds {
+    trials.push(trial.run(description.with_seed(description.workload.seed + offset), policy))
+  }
+
+  Series { trials }
+}
 
 pub fn Series.policy(self) -> read Policy { @trials[0].policy }
 
