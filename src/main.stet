@@ -8,7 +8,6 @@ import ./policy { Policy }
 import ./report
 import ./series { Series }
 import ./stress
-import ./trial
 import ./tuning { Search }
 import ./wait_list { Count, Sidelining }
 
@@ -50,14 +49,15 @@ fn run_once(file: Path, flags: Run) {
 fn run_search(file: Path, flags: Tune) {
   description = load(file)
   trace_file = flags.trace?.path()
+  check_seeds(description, flags.seeds, trace_file)
   check_distinct(file, trace_file)
 
   var search = Search.new(description.kinds, flags.wait_ns, flags.percentile)
   for policy in flags.grid().policies(description.group_levels().size) {
-    search.add(Series { trials: [trial.run(description, policy)] })
+    search.add(series.run(description, policy, flags.seeds))
   }
 
-  print(report.of_search(description, search))
+  print(report.of_seeds(description, flags.seeds) + report.of_search(description, search))
   save_trace(trace_file, description, search.best else fail Failure.target_missed)
 }
 

@@ -549,7 +549,7 @@ test "run takes each kind's turns together too, and counts its threads once" wit
   })
 }
 
-const commands_with_seeds: List<Str> = ["run d.json"]
+const commands_with_seeds: List<Str> = ["run d.json", "tune d.json --wait-ns 1000 --no-passive"]
 
 test "only one seed can have a trace, and naming it changes nothing" with scenarios {
   command = each(commands_with_seeds)
@@ -593,5 +593,75 @@ test "stress doesn't take --seeds" with scenarios {
   with_tool(() => {
     result = run_command("stress small.json --seeds 1")
     expect result.exit_code == 2 and result.stderr.contains("--seeds")
+  })
+}
+
+test "tune drops a setting that only met the target with a lucky seed" with scenarios {
+  with_tool(() => {
+    write_sockets(3, [`"turns": 40, "think_ns": 150, "data": [{"lines": 8, "touched": 3}]`])
+    one = """
+      setting      socket moves  core moves  cost ns  saved  timeouts  longest ns  target
+      plain queue            68          37    7,170   0.0%         0       1,665     met
+      --limits 2             61          47    6,570   8.4%         0       1,928     met
+      --limits 4             53          55    5,850  18.4%         0       1,614     met
+      --limits 8             41          60    4,700  34.4%         0       2,344     met
+
+      recommended  --limits 8
+      cost         4,700 ns, which saves 34.4% of a plain queue's
+      waiting      longest 2,344 ns, within 2,350
+
+      """
+
+    four = """
+      seeds 1 to 4, taken together
+
+      setting      socket moves  core moves  cost ns  saved  timeouts  longest ns  target
+      plain queue           275         158   29,080   0.0%         0       1,961     met
+      --limits 2            256         177   27,370   5.9%         0       2,272     met
+      --limits 4            224         199   24,390  16.1%         0       1,945     met
+      --limits 8            152         255   17,750  39.0%         0       2,373  missed
+
+      recommended  --limits 4
+      cost         24,390 ns, which saves 16.1% of a plain queue's
+      waiting      longest 1,945 ns, within 2,350
+
+      """
+
+    tune = "tune d.json --wait-ns 2350 --try-limits 2,4,8 --no-passive"
+    expect run_command("{tune} --seeds 1") == CommandResult { stdout: one }
+    expect run_command("{tune} --seeds 4") == CommandResult { stdout: four }
+
+    // The first seed alone would meet this target.
+    missed = run_command("{tune.replace("2350", "1700")} --seeds 4")
+    expect missed.exit_code == 1 and missed.stdout.starts_with("seeds 1 to 4, taken together\n\n")
+    expect missed.stdout.ends_with("closest  --limits 4\nwaiting  longest 1,945 ns, over 1,700\n")
+  })
+}
+
+test "tune takes each kind's percentile from all the seeds' turns" with scenarios {
+  with_tool(() => {
+    write_sockets(3, [
+      `"turns": 60, "think_ns": 100, "seed": 999, "data": [{"lines": 8, "touched": 3}]`,
+      `"kinds": [{"name": "pool", "cores": [0, 1, 2, 3, 4]}`,
+      `{"name": "net", "cores": [5], "wait_ns": 2000, "data": [{"read": 2}]}]`,
+    ])
+
+    stdout = """
+      seeds 999 to 1001, taken together
+
+      setting      socket moves  core moves  cost ns  saved  timeouts  pool p90 ns  net p90 ns  target
+      plain queue           298         165   31,450   0.0%         0        1,527       1,617     met
+      --limits 2            290         172   30,720   2.3%         0        1,757       1,732     met
+      --limits 8            184         231   20,710  34.1%         0        2,265       2,202  missed
+
+      recommended  --limits 2
+      cost         30,720 ns, which saves 2.3% of a plain queue's
+      waiting      pool p90 1,757 ns, within 5,000
+      waiting      net p90 1,732 ns, within 2,000
+
+      """
+
+    flags = "--wait-ns 5000 --percentile 90 --try-limits 2,8 --no-passive --seeds 3"
+    expect run_command("tune d.json {flags}") == CommandResult { stdout }
   })
 }

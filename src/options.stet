@@ -32,6 +32,7 @@ pub data Tune {
   try_active: Counts = Counts { items: [2] },  // the values of --active to try
   try_rotate: Counts = Counts { items: [default_rotate] },  // the values of --rotate to try
   no_passive: Bool,  // try no passive lists
+  seeds: SeedCount = 1,  // the trials for each setting, with seeds from the description's up
   trace: cli.File?,  // save the recommended trial's order, as CSV
 }
 
