@@ -84,6 +84,9 @@ pub type Description {
   claim @cores == @kinds.flat_map(kind => kind.cores)
   claim every core in @cores { @cores.count(other => other == core) == 1 }
 
+  // Each kind's data is within its regions, and the cap.
+  claim every kind in @kinds { fits(kind, @workload) }
+
   // The cost and the clock fit, even if each turn follows the longest pause and moves every line.
   claim every level in @levels {
     every pausing in @kinds {
@@ -201,6 +204,17 @@ spec fn fits(kind: Kind, workload: Workload) -> Bool {
 
 // Fails unless a setting can have this many trials, with consecutive seeds.
 pub fn Description.check_seeds(self, count: SeedCount) {
+  spec all_turns = count * @workload.turns
+  claim succeeds
+    == (@workload.seed + count - 1 <= Int.max_value()
+      and all_turns <= 100_000_000
+      and every kind in @kinds {
+        all_turns * kind.data.sum(access => access.read + access.write) <= 1 << 32
+      })
+
+  // One seed, which is the default, never turns a valid description away.
+  claim if count == 1 { succeeds }
+
   if @workload.seed.checked_add(count - 1) is none {
     fail Invalid { reason: "the last seed would be over {Int.max_value()}" }
   }
@@ -208,10 +222,17 @@ pub fn Description.check_seeds(self, count: SeedCount) {
   turns = Turns.of(count * @workload.turns)
     else fail Invalid { reason: "the trials have more than {max_turns.with_commas()} turns in all" }
   together = Workload { ..@workload, turns }
-  for kind in @kinds { check_data(kind, together) }
+  for at, kind in @kinds {
+    invariant every checked in @kinds[..at] { fits(checked, together) }
+
+    check_data(kind, together)
+  }
 }
 
 pub fn Description.with_seed(self, seed: Int) -> Description {
+  claim result.workload == Workload { ..@workload, seed }
+  claim result.levels == @levels and result.kinds == @kinds
+
   Description { ..self, workload: Workload { ..@workload, seed } }
 }
 

@@ -185,7 +185,7 @@ pub fn Journal.tallies(self) -> List<Tally> {
   tallies
 }
 
-spec fn is_tally_of(tally: Tally, kinds: [Kind], index: Int, turns: [Turn]) -> Bool {
+pub spec fn is_tally_of(tally: Tally, kinds: [Kind], index: Int, turns: [Turn]) -> Bool {
   tally.turns == turns.count(turn => is_of_kind(turn, kinds, index))
     and tally.timeouts
       == turns.sum(turn => if is_of_kind(turn, kinds, index) { turn.request.timeouts } else { 0 })

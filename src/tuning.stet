@@ -21,6 +21,8 @@ pub fn Target.is_met_by(self, series: Series) -> Bool {
 
   taken = series.count(turn => @cores.has(turn.request.core))
   on_time = series.count(turn => @cores.has(turn.request.core) and turn.wait_ns() <= @wait_ns)
+  prove taken == own.size
+  prove own.count(turn => turn.began_ns - turn.request.asked_ns > @wait_ns) == taken - on_time
   taken > 0 and on_time * whole.units >= taken * @percentile.units
 }
 

@@ -1,5 +1,6 @@
 // Percentiles of the waits in a setting's trials.
 import ./hierarchy { Core }
+import ./journal { Turn }
 import ./series { Series, turns_of }
 
 pub type Percent = Decimal(3)
@@ -25,8 +26,13 @@ pub fn Waits.of(series: Series, cores: [Core]) -> Waits? {
   }
 
   var sorted_ns = List<Int>()
-  for trial in series.trials {
-    for turn in trial.journal.turns {
+  for index, trial in series.trials {
+    invariant sorted_ns == waits_on(cores, turns_of(series.trials[..index]))
+
+    spec earlier_ns = sorted_ns
+    for at, turn in trial.journal.turns {
+      invariant sorted_ns == earlier_ns + waits_on(cores, trial.journal.turns[..at])
+
       if cores.has(turn.request.core) { sorted_ns.push(turn.wait_ns()) }
     }
   }
@@ -34,6 +40,12 @@ pub fn Waits.of(series: Series, cores: [Core]) -> Waits? {
   if sorted_ns.is_empty() { return none }
   sorted_ns.sort_by_int(wait => wait)
   Waits { sorted_ns }
+}
+
+spec fn waits_on(cores: [Core], turns: [Turn]) -> [Int] {
+  turns
+    .filter(turn => cores.has(turn.request.core))
+    .map(turn => turn.began_ns - turn.request.asked_ns)
 }
 
 // Returns the shortest time that at least this share of the waits didn't exceed.
