@@ -222,11 +222,7 @@ pub fn Description.check_seeds(self, count: SeedCount) {
   turns = Turns.of(count * @workload.turns)
     else fail Invalid { reason: "the trials have more than {max_turns.with_commas()} turns in all" }
   together = Workload { ..@workload, turns }
-  for at, kind in @kinds {
-    invariant every checked in @kinds[..at] { fits(checked, together) }
-
-    check_data(kind, together)
-  }
+  for kind in @kinds { check_data(kind, together) }
 }
 
 pub fn Description.with_seed(self, seed: Int) -> Description {
