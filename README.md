@@ -33,6 +33,7 @@ out/nearby stress examples/two-sockets.json --limits 3,2 --active 2
 - **`run`** tries one setting. With `--active 2`, two threads queue in each innermost group, and the
   rest go on its passive list. `--rotate 32` lets the eldest of those in after at most 32 turns.
 - **`stress`** drops the model, and races real timeouts against handoffs as fast as it can.
+- **`--seeds N`** gives each setting of `run` or `tune` N trials: see [Several seeds](#several-seeds).
 - **`--trace`** saves the recorded order as CSV: each turn's core, times, cost and lines written.
 
 Each command has `--help`. Bad input exits with 2, output that was lost with 3, and a run that can't
@@ -58,14 +59,39 @@ Times are the simulated machine's: its clock moves only when every thread is asl
 size and load don't distort them. The same description and flags always give the same report and trace,
 and each row of `tune` has the numbers that `run` gives for that setting. If a turn ends just as a
 waiter's patience runs out, the handoff comes first ([NOTES.md](NOTES.md) has the order of all ties),
-so only `stress` races the two. A busy plain queue keeps the order that it started in, so try a few
-seeds before you rely on a saving.
+so only `stress` races the two.
 
 A machine has at most 256 cores, and each thread takes two file descriptors. On four
 real cores, a million turns of 256 threads took 26 s and 203 MB. The record takes 17 bytes for each
-read or write, and `tune` holds two records at once. Each timeout is played out too, so a run is slow
-if `patience_ns` is far below the waits. A move looks at every copy of its line, so 30 million reads
-of lines that 255 cores share took 31 s.
+read or write, and `tune` holds two settings' records at once. Each timeout is played out too, so a run
+is slow if `patience_ns` is far below the waits. A move looks at every copy of its line, so 30 million
+reads of lines that 255 cores share took 31 s.
+
+## Several seeds
+A busy plain queue keeps the order that it started in, so one seed can mislead. On the two-socket
+example, `--limits 4,4` saves 18.4% with seed 7 and loses 15.0% with seed 6. `--seeds N`, from 1 to 100,
+tries each setting with the description's seed and each of the next N − 1.
+```
+$ out/nearby tune examples/two-sockets.json --wait-ns 25000 --percentile 99 --try-limits 4,16 --no-passive --seeds 10
+seeds 1 to 10, taken together
+
+setting         socket moves  cluster moves  core moves     cost ns  saved  timeouts  p99 ns  target
+plain queue          341,069        179,050     179,711  50,246,812   0.0%         0  21,282     met
+--limits 4,4         318,766         43,913     337,149  44,054,228  12.3%         0  18,525     met
+--limits 16,4        105,990        235,741     358,097  26,445,604  47.4%         0  11,789     met
+--limits 16,16       105,990            390     589,192  19,804,704  60.6%         0  17,386     met
+
+recommended  --limits 16,16
+cost         19,804,704 ns, which saves 60.6% of a plain queue's
+waiting      p99 17,386 ns, within 25,000
+```
+Turns, elapsed time, timeouts, moves and costs are sums over a setting's trials, for each kind too.
+Medians, percentiles and longest waits come from all their turns together, and `tune` goes by these
+figures. `run` with the same `--seeds` gives any row's numbers again.
+
+Above one seed, `--trace` is refused. The caps of 100 million turns and 2^32 reads and writes apply to a
+setting's trials together, and all their records are held at once: 100 seeds of 10,000 turns on 256
+threads took 40 s and 242 MB.
 
 ## Kinds of thread
 Threads can differ in their work, and in how long they may wait. The workload in
@@ -142,13 +168,19 @@ lock reaches them, can keep it from a waiter. That can't happen on the simulated
   kinds' add up to the totals.
 - A record goes by the description's hierarchy and prices, and no turn changes those.
 - A run's lock is built with the limits and the passive list that it's reported under.
-- A trial met the target exactly when every kind had a turn, and each kind's wait at the percentile
-  is within its own target.
-- The recommended trial met every kind's target, going by its own recorded waits. There's a
-  recommendation whenever a trial did so, and no such trial cost less.
+- A setting has one trial for each seed, counting up from the description's, and nothing else differs.
+  Its turns, timeouts, moves and cost, and each kind's turns, timeouts and cost, are the sums of those
+  trials'. Its waits are those of all their turns.
+- A number of seeds is within the caps exactly when the trials' turns, each kind's reads and writes, and
+  the last seed all fit. One seed always is.
+- A setting met the target exactly when, in its trials together, every kind had a turn, and each kind's
+  wait at the percentile is within its own target.
+- The recommended setting met every kind's target, going by its own recorded waits. There's a
+  recommendation whenever a setting did so, and no such setting cost less.
 
-Filling in a kind's values from the file, choosing a turn's lines, timing the waits, getting the record
-back from the threads, choosing `closest`, and printing the numbers and the trace are only tested.
+Reading the flags and acting on them, filling in a kind's values from the file, choosing a turn's lines,
+timing the waits and the whole run, getting the record back from the threads, choosing `closest`, and
+printing the numbers and the trace are only tested.
 
 **Proved of the simulated clock:** when it wakes the threads that are due, it never wakes both a holder
 to end its turn and a waiter to time out. Which goes first, and that runs repeat, is only tested.
@@ -171,6 +203,8 @@ notes. How it notes a wait or the end of a turn is only tested.
   checks the pauses, the lines, the limits and both bounds on waiting there. It also checks that
   `tune` gives the same bytes on one processor as on all, and that `run` agrees with each row. It does
   all of that both with kinds and without.
+- test/seeds.py works out the reports of `run` and `tune` with `--seeds` again, from a separate run and
+  trace for each seed.
 
 To read the lock, start with src/lock.stet. Each of its queues has a short latch of its own, in place
 of atomic words, so its real speed says nothing about a production lock's.
