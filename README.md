@@ -155,6 +155,10 @@ at any moment (src/interleaving.stet):
   n × (`--rotate` + 1) turns, where n is the length of the line that it found, counting itself.
   Without a passive list, they finish at most n.
 
+In these rules, a wait is one attempt. A thread that times out loses its place, and starts again. The
+reports count all its attempts as one wait, and nothing bounds that: a thread with a short
+`patience_ns` can starve under any setting.
+
 These proofs run the lock's own code one step at a time, and rely on each queue's latch to make a
 step atomic. They don't cover the loop that strings steps into a `join` or a `release`, or sleeping
 and waking. Nor do they say that no step panics, or that neighbors are preferred. All of that is only
@@ -166,24 +170,31 @@ lock reaches them, can keep it from a waiter. That can't happen on the simulated
   writes. Each is recorded under its turn's core, and a turn has as many of each as its kind says.
 - Each thread is of one kind. A kind's turns, timeouts and cost are those of its own threads, and the
   kinds' add up to the totals.
-- A record goes by the description's hierarchy and prices, and no turn changes those.
+- Moves are counted and priced by the description's hierarchy and prices.
 - A run's lock is built with the limits and the passive list that it's reported under.
-- A setting has one trial for each seed, counting up from the description's, and nothing else differs.
-  Its turns, timeouts, moves and cost, and each kind's turns, timeouts and cost, are the sums of those
-  trials'. Its waits are those of all their turns.
-- A number of seeds is within the caps exactly when the trials' turns, each kind's reads and writes, and
-  the last seed all fit. One seed always is.
+- With `--seeds`, a setting has one trial for each seed, counting up from the description's. The trials'
+  descriptions differ in nothing else.
+- A setting's turns, timeouts, moves and cost are the sums of its trials', and so are each kind's turns,
+  timeouts and cost. Its waits are those of all their turns.
+- The caps refuse a `--seeds` exactly when the trials together have too many turns, or too many reads and
+  writes for some kind, or the last seed is too large. They never refuse `--seeds 1`.
 - A setting met the target exactly when, in its trials together, every kind had a turn, and each kind's
   wait at the percentile is within its own target.
-- The recommended setting met every kind's target, going by its own recorded waits. There's a
-  recommendation whenever a setting did so, and no such setting cost less.
+- Of the settings that `tune` tried, it recommends the cheapest that met the target, if any did. One that
+  it didn't try may be cheaper: it never tries an inner limit above an outer one, such as `--limits 1,64`.
 
-Reading the flags and acting on them, filling in a kind's values from the file, choosing a turn's lines,
-timing the waits and the whole run, getting the record back from the threads, choosing `closest`, and
-printing the numbers and the trace are only tested.
+The rest of the way to a report is only tested:
+- Before a trial: reading the flags and acting on them, filling in a kind's values from the file, and
+  choosing which settings to try.
+- During it: drawing the pauses and the lines from the seed, taking as many turns as the description
+  says, counting timeouts, and timing the waits and the whole run.
+- After it: getting the record back from the threads, working out `saved` and `closest`, and printing the
+  numbers and the trace.
+- That a trial repeats exactly. So it's only tested that `--seeds` adds up to separate runs, and that
+  `run` gives the numbers that `tune` showed.
 
 **Proved of the simulated clock:** when it wakes the threads that are due, it never wakes both a holder
-to end its turn and a waiter to time out. Which goes first, and that runs repeat, is only tested.
+to end its turn and a waiter to time out. Which goes first is only tested.
 
 **Enforced by the compiler.** Holding the lock means having its one baton, which can't be copied.
 
