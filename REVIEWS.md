@@ -39,3 +39,45 @@ with the given fields set in its workload.
    they took 172 MB.
 6. **A short patience makes a tiny run slow,** as README.md warns. With `"turns": 100, "hold_ns": 1000000,
    "patience_ns": 1000`, `run` took 80 s to play out 2.2 million timeouts, with no sign of progress.
+
+## 2027-01-08, at b7bc8ff: no bug found
+
+### What I tried
+- The last review took each trace as given, so I checked the traces themselves. A separate model with no
+  threads played out the pauses, ties, queues, passive lists, timeouts and caches, and every row matched
+  `run --trace` on about 11,000 random descriptions, of up to 5 levels and 256 cores. It follows NOTES.md,
+  and the code where that's silent. Without timeouts, the lock always went to the nearest waiter that
+  the limits allowed.
+- 5,600 runs of `stress` on random trees and settings, on a busy host, a third of them stopped and
+  continued by signals. None hung, fouled or miscounted its turns.
+- SIGINT, SIGTERM and SIGHUP during each command, and a trace that outgrew the limit on a file's size.
+  The old trace was kept. `--trace` through a link, a dangling link and a named pipe. One trace from `tune`
+  against `run`'s.
+- Odd numbers in flags and in the description, and misspelled fields. 100,000 regions, 5 million lines
+  in a turn, 1,003 levels, and every time at one second. `tune` took the memory of two records.
+
+### For the owner to decide
+None of these breaks a rule in SPEC.md or NOTES.md. Each input is examples/two-sockets.json, with any given
+fields set in its workload.
+
+1. **Below the 100th percentile, `tune` can recommend starving most threads.** A starved thread has just
+   one long wait, so it falls outside the percentile. `tune --wait-ns 25000 --percentile 99 --try-limits
+   16,64,1024,10000 --no-passive` says that `64,64` missed, and recommends `10000,10000` with a p99 of
+   1,277 ns. Under that, 24 of the 32 threads get one turn each, and the longest wait is 1,832,085 ns of a
+   run of 1,832,605. README.md's cure, a kind for the thread, has to be known beforehand. Should `tune`
+   always show the longest wait too?
+2. **Free first touches can decide the recommendation, with no warning.** With `"data": [{"lines": 1,
+   "touched": 1}, {"lines": 1000000, "touched": 6}]`, `tune --wait-ns 25000 --percentile 99 --try-limits
+   1,16,64 --no-passive` recommends `64,16`, which saves 69.4% with a p99 of 12,682 ns. With `"turns": 300000`,
+   that setting saves 19.6% and misses, at 42,298 ns. `--seeds 30` doesn't reveal it, since each trial starts
+   cold. Should a report say how many touches were free?
+3. **A setting can meet its target only because the trial ends.** `tune --wait-ns 2000000 --try-limits
+   64,10000 --no-passive` recommends `10000,10000`, whose longest wait is 1,832,085 ns. With
+   `"turns": 100000`, it's 5,497,863 ns. Should `tune` warn when a wait lasts for most of the trial?
+4. **`--rotate` counts only the turns of the thread's own group,** which "Try it" in README.md and `--help`
+   don't say. Under README.md's `--limits 64,16 --active 2 --rotate 32`, over 100 turns went by while one
+   thread was the eldest on its list, where a reader would expect at most 32.
+5. **A waiter that has timed out can still cut a cluster's run short.** With `"kinds": [{"name": "w",
+   "cores": [0, …, 15]}, {"name": "net", "cores": [16], "think_ns": 5000, "patience_ns": 200}]` and
+   `run --limits 4,4`, turn 57 goes from core 4 to core 12. Core 4's cluster had had 1 of its 4 turns and
+   had waiters, and nobody waited on the other socket. 129 of the 10,000 turns went further than needed.
