@@ -2,6 +2,7 @@
 import server/scenarios { CommandResult, read_file, run_command }
 
 const small: [u8] = embed "../examples/small.json"
+const two_sockets: [u8] = embed "../examples/two-sockets.json"
 const with_kinds: [u8] = embed "../examples/kinds.json"
 
 // Two threads that never pause, so they alternate, and every turn but the first moves three lines.
@@ -663,5 +664,38 @@ test "tune takes each kind's percentile from all the seeds' turns" with scenario
 
     flags = "--wait-ns 5000 --percentile 90 --try-limits 2,8 --no-passive --seeds 3"
     expect run_command("tune d.json {flags}") == CommandResult { stdout }
+  })
+}
+
+// Returns the cells under a heading in the table that `tune` printed.
+fn column(report: Str, heading: Str) -> List<Text> {
+  lines = report.lines()
+  top = lines.find_where(line => line.starts_with("setting")) else panic("there's a table")
+  height = lines[top..].find("") else panic("a verdict follows the table")
+  rows = lines[top..top + height].map(cells_of)
+  at = rows[0].find(heading) else return []
+  rows[1..].map(row => row[at])
+}
+
+fn cells_of(line: Str) -> List<Text> {
+  line.split_text("  ").filter(cell => not cell.is_empty()).map(cell => "{cell.trim()}")
+}
+
+// The two-socket example, with these fields in place of its `think_ns`.
+fn write_two_sockets(fields: [Str]) {
+  scenarios.write_file("d.json", two_sockets.replace(`"think_ns": 200`, fields.join(", ")))
+}
+
+test "tune shows that a setting only costs more because a kind gets more turns" with scenarios {
+  with_tool(() => {
+    write_two_sockets([
+      `"think_ns": 0, "kinds": [{"name": "w", "cores": [0, 1]}`,
+      `{"name": "idle", "cores": [16, 17, 18, 19], "data": [{}, {}]}]`,
+    ])
+
+    report = run_command("tune d.json --wait-ns 100000 --try-limits 1 --no-passive").stdout
+    expect column(report, "saved") == ["0.0%", "-49.3%"]
+    expect column(report, "w turns") == ["3,334", "4,999"]
+    expect column(report, "idle turns") == ["6,666", "5,001"]
   })
 }
