@@ -2,9 +2,12 @@
 """Checks the built program's reports with --seeds against separate runs, one for each seed."""
 import csv
 import json
+import math
 import os
+import random
 import re
 import subprocess
+from decimal import ROUND_HALF_UP, Decimal
 
 PRICES = {"socket": 100, "core": 10}
 
@@ -41,38 +44,50 @@ def total(turns, column):
 
 
 def wait_at(turns, percentile):
+    if not turns:
+        return None
     waits = sorted(int(turn["began_ns"]) - int(turn["asked_ns"]) for turn in turns)
     return waits[-(-len(waits) * percentile // 100) - 1]
 
 
 def turns_of(kind, turns):
-    return [turn for turn in turns if turn["kind"] == kind["name"]]
+    return [turn for turn in turns if turn.get("kind") == kind.get("name")]
 
 
 def cells(*numbers):
-    return [f"{number:,}" for number in numbers]
+    return ["-" if number is None else f"{number:,}" for number in numbers]
 
 
-def heading(seeds):
-    return [[f"seeds {seeds[0]} to {seeds[-1]}, taken together"]]
+def saving(cost, plain):
+    if plain == 0:
+        return "none"
+    return f"{Decimal(100 * (plain - cost) / plain).quantize(Decimal('0.1'), ROUND_HALF_UP)}%"
+
+
+def with_seeds(command, width, workload, seeds, *flags, exit_code=0):
+    """Returns the report's paragraphs, after the heading that it has for several seeds."""
+    workload = {**workload, "seed": seeds[0]}
+    report = nearby(command, width, workload, *flags, "--seeds", len(seeds), exit_code=exit_code)
+    if len(seeds) > 1:
+        assert report.pop(0) == [[f"seeds {seeds[0]} to {seeds[-1]}, taken together"]], report
+    return report
 
 
 def check_run(width, workload, seeds, *flags):
     turns, elapsed, moves = separate_runs(width, workload, seeds, flags)
-    report = nearby("run", width, {**workload, "seed": seeds[0]}, *flags, "--seeds", len(seeds))
-    assert report[0] == heading(seeds), report
-    assert [row[1] for row in report[1][1:]] == [
+    report = with_seeds("run", width, workload, seeds, *flags)
+    assert [row[1] for row in report[0][1:]] == [
         f"{2 * width}",
         f"{len(turns):,} in {elapsed:,} ns",
         f"{total(turns, 'timeouts'):,}",
         "median {:,}, p99 {:,}, longest {:,}".format(*(wait_at(turns, p) for p in (50, 99, 100))),
     ], report
-    assert report[2][1:] == [
+    assert report[1][1:] == [
         *([name, *cells(n, price, n * price)] for n, (name, price) in zip(moves, PRICES.items())),
         ["total", *cells(sum(moves), total(turns, "transfer_ns"))],
     ], report
     if "kinds" in workload:
-        for row, kind in zip(report[3][1:], workload["kinds"], strict=True):
+        for row, kind in zip(report[2][1:], workload["kinds"], strict=True):
             own = turns_of(kind, turns)
             sums = len(own), total(own, "timeouts"), total(own, "transfer_ns")
             waits = (wait_at(own, percentile) for percentile in (50, 99, 100))
@@ -80,38 +95,114 @@ def check_run(width, workload, seeds, *flags):
     return turns, moves
 
 
-def check_tune(wait_ns, exit_code):
+def check_tune(width, workload, seeds, wait_ns, percentile, grid, settings):
+    """Works out a search's whole report from each setting's runs, and returns its exit code."""
+    kinds = workload.get("kinds", [{}])
+    rank = "longest" if percentile == 100 else f"p{percentile}"
+
+    def target(kind):
+        return kind.get("wait_ns", wait_ns)
+
+    def wait_name(kind):
+        return f"{kind['name']} {rank}" if kind else rank
+
+    def wait(kind, turns):
+        return wait_at(turns_of(kind, turns), percentile)
+
+    def excess(kind, turns):
+        return wait(kind, turns) - target(kind) if turns_of(kind, turns) else math.inf
+
+    def waiting(kind, turns):
+        if not turns_of(kind, turns):
+            return f"{kind['name']} had no turn"
+        side = "within" if excess(kind, turns) <= 0 else "over"
+        return f"{wait_name(kind)} {wait(kind, turns):,} ns, {side} {target(kind):,}"
+
+    rows, records, costs, excesses = {}, {}, {}, {}
+    for setting in ["plain queue", *settings]:
+        flags = [] if setting == "plain queue" else setting.split()
+        turns, moves = check_run(width, workload, seeds, *flags)
+        records[setting], costs[setting] = turns, total(turns, "transfer_ns")
+        excesses[setting] = max(excess(kind, turns) for kind in kinds)
+        row = rows[setting] = {"setting": setting}
+        row |= {f"{name} moves": f"{count:,}" for name, count in zip(PRICES, moves)}
+        row["cost ns"] = f"{costs[setting]:,}"
+        row["saved"] = saving(costs[setting], costs["plain queue"])
+        row["timeouts"] = f"{total(turns, 'timeouts'):,}"
+        for kind in workload.get("kinds", []):
+            row[f"{kind['name']} turns"] = f"{len(turns_of(kind, turns)):,}"
+        for kind in kinds:
+            [row[f"{wait_name(kind)} ns"]] = cells(wait(kind, turns))
+        row["target"] = "met" if excesses[setting] <= 0 else "missed"
+
+    met = [setting for setting, row in rows.items() if row["target"] == "met"]
+    if met:
+        best = min(met, key=costs.get)
+        turns = records[best]
+        verdict = [
+            ["recommended", best],
+            ["cost", f"{costs[best]:,} ns, which saves {rows[best]['saved']} of a plain queue's"],
+            *(["waiting", waiting(kind, turns)] for kind in kinds),
+        ]
+    else:
+        closest = min(excesses, key=excesses.get)
+        verdict = [["closest", closest]]
+        verdict += (["waiting", waiting(kind, records[closest])] for kind in kinds)
+
+    table = [list(rows["plain queue"]), *(list(row.values()) for row in rows.values())]
+    flags, exit_code = ("--wait-ns", wait_ns, "--percentile", percentile, *grid), 0 if met else 1
+    report = with_seeds("tune", width, workload, seeds, *flags, exit_code=exit_code)
+    assert report == [table, verdict], (workload, seeds, flags, report, table, verdict)
+    return exit_code
+
+
+def check_default_search(wait_ns, exit_code):
     kinds = [
         {"name": "update", "cores": [0, 1, 4], "hold_ns": 250, "patience_ns": 900},
         {"name": "lookup", "cores": [2, 3, 5, 6], "data": [{"read": 4}]},
         {"name": "net", "cores": [7], "think_ns": 700, "wait_ns": 6000},
     ]
     data = [{"lines": 12, "touched": 4}]
-    workload = dict(turns=150, hold_ns=100, think_ns=100, data=data, kinds=kinds, seed=-2)
-    seeds = range(-2, 3)
-    flags = ("--wait-ns", wait_ns, "--percentile", 90, "--seeds", len(seeds))
-    top, table, verdict = nearby("tune", 4, workload, *flags, exit_code=exit_code)
-    assert top == heading(seeds), top
+    workload = dict(turns=150, hold_ns=100, think_ns=100, data=data, kinds=kinds)
+    passive = "--active 2 --rotate 16"
+    settings = [passive]
+    for limit in (1, 4, 16, 64):
+        settings += [f"--limits {limit}", f"--limits {limit} {passive}"]
+    assert check_tune(4, workload, range(-2, 3), wait_ns, 90, [], settings) == exit_code
 
-    costs, excesses = {}, {}
-    for setting, *row in table[1:]:
-        flags = [] if setting == "plain queue" else setting.split()
-        turns, moves = check_run(4, workload, seeds, *flags)
-        waits = [wait_at(turns_of(kind, turns), 90) for kind in kinds]
-        costs[setting] = total(turns, "transfer_ns")
-        excesses[setting] = max(w - kind.get("wait_ns", wait_ns) for w, kind in zip(waits, kinds))
-        assert row == [
-            *cells(*moves, costs[setting]),
-            f"{1 - costs[setting] / costs['plain queue']:.1%}",
-            *cells(total(turns, "timeouts"), *waits),
-            "met" if excesses[setting] <= 0 else "missed",
-        ], (setting, row)
 
-    met = [setting for setting, excess in excesses.items() if excess <= 0]
-    if met:
-        assert verdict[0] == ["recommended", min(met, key=costs.get)], verdict
-    else:
-        assert verdict[0] == ["closest", min(excesses, key=excesses.get)], verdict
+def random_workload(rng):
+    """Returns a workload for six cores, so short that seeds differ and a kind may have no turn."""
+    workload = dict(
+        turns=rng.choice([4, 20, 60, 60]),
+        hold_ns=100,
+        think_ns=rng.choice([0, 150, 600]),
+        patience_ns=rng.choice([None, None, 700]),
+        data=[{"lines": rng.choice([3, 8, 20, 1000]), "touched": 3}],
+    )
+    cores, kind_count = rng.sample(range(6), 6), rng.randint(0, 3)
+    for index in range(kind_count):
+        choices = {
+            "think_ns": rng.choice([0, 2000]),
+            "wait_ns": rng.randint(300, 3000),
+            "data": [{"read": rng.randint(0, 2), "write": rng.randint(0, 1)}],
+        }
+        own = {key: value for key, value in choices.items() if rng.random() < 0.4}
+        kind = {"name": "zyx"[index], "cores": cores[index::kind_count], **own}
+        workload.setdefault("kinds", []).append(kind)
+    return workload
+
+
+def check_random_searches():
+    rng = random.Random(1)
+    grid, settings = ["--try-limits", "2,16", "--no-passive"], ["--limits 2", "--limits 16"]
+    exit_codes = set()
+    for _ in range(30):
+        first = rng.choice([-2, 1, 998])
+        seeds = range(first, first + rng.randint(1, 4))
+        target = rng.randint(300, 2500), rng.choice([50, 90, 100])
+        exit_codes.add(check_tune(3, random_workload(rng), seeds, *target, grid, settings))
+    assert exit_codes == {0, 1}
 
 
 def check_most_seeds():
@@ -127,7 +218,8 @@ def check_largest_machine():
     check_run(128, workload, range(-(2**63), 3 - 2**63), "--limits", 8, "--active", 2)
 
 
-check_tune(wait_ns=20000, exit_code=0)
-check_tune(wait_ns=100, exit_code=1)
+check_default_search(wait_ns=20000, exit_code=0)
+check_default_search(wait_ns=100, exit_code=1)
+check_random_searches()
 check_most_seeds()
 check_largest_machine()
