@@ -16,7 +16,7 @@ None.
    so cost less. Without `kinds`, all threads are one kind.
 6. The same description and flags always give the same report and trace from `run` and from `tune`.
 7. Running a recommended setting, or any other row of `tune`, with the same `--seeds` gives the very
-   cost and waits that `tune` showed for it.
+   cost, turns and waits that `tune` showed for it.
 8. With `--seeds`, each sum is exactly what separate runs, one for each seed, add up to.
 
 ## Other rules

@@ -120,12 +120,12 @@ from the farthest other copy, and leaves only its own.
 its starving. A kind that had no turn misses.
 ```
 $ out/nearby tune examples/kinds.json --wait-ns 25000 --percentile 99 --no-passive
-setting      socket moves  core moves    cost ns  saved  timeouts  update p99 ns  lookup p99 ns  net p99 ns  target
-plain queue        36,474      28,329  4,716,828   0.0%         0          4,817          5,448       4,874     met
---limits 1         40,596      24,529  5,165,868  -9.5%         0          5,095          5,735       5,040     met
---limits 4         33,720      31,408  4,423,296   6.2%         0          4,658          5,204       4,674     met
---limits 16        15,714      43,069  2,402,508  49.1%         0          8,440          8,749       8,808     met
---limits 64         5,280      48,397  1,214,364  74.3%         0         17,755         18,429      18,977  missed
+setting      socket moves  core moves    cost ns  saved  timeouts  update turns  lookup turns  net turns  update p99 ns  lookup p99 ns  net p99 ns  target
+plain queue        36,474      28,329  4,716,828   0.0%         0         2,578         6,468        954          4,817          5,448       4,874     met
+--limits 1         40,596      24,529  5,165,868  -9.5%         0         2,577         6,405      1,018          5,095          5,735       5,040     met
+--limits 4         33,720      31,408  4,423,296   6.2%         0         2,522         6,375      1,103          4,658          5,204       4,674     met
+--limits 16        15,714      43,069  2,402,508  49.1%         0         2,612         6,799        589          8,440          8,749       8,808     met
+--limits 64         5,280      48,397  1,214,364  74.3%         0         2,556         7,060        384         17,755         18,429      18,977  missed
 
 recommended  --limits 16
 cost         2,402,508 ns, which saves 49.1% of a plain queue's
@@ -133,6 +133,11 @@ waiting      update p99 8,440 ns, within 25,000
 waiting      lookup p99 8,749 ns, within 25,000
 waiting      net p99 8,808 ns, within 10,000
 ```
+A setting also changes how many of the turns each kind gets, and a turn of one kind may move far more
+data than another's. So `saved` can compare different work: a setting looks cheap if it gives more turns to
+a kind that moves little, and dear if it gives it fewer. Check that two rows' `turns` columns are alike before
+you compare their costs. The recommendation goes by the total cost, and doesn't allow for this.
+
 `run examples/kinds.json --limits 16` ends with this table. A trace gains the columns `reads` and `kind`.
 ```
 kind    threads  turns  timeouts    cost ns  median ns  p99 ns  longest ns

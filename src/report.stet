@@ -86,51 +86,55 @@ fn table_of(rows: [List<Text>]) -> Text {
 
 // A row for each setting, and then the verdict. The first setting is the plain queue.
 pub fn of_search(description: Description, search: Search) -> Text {
-  plain_cost_ns = search.summaries[0].cost_ns
-  wait_names = List.filled_by(search.targets.size, index => {
-    wait_name(description.kinds[index].name, search.targets[index].percentile)
-  })
+  "{settings_table(description, search)}\n{unicode.format_table(verdict(description, search), [])}"
+}
 
-  heading: List<Text> = ["setting"]
+fn settings_table(description: Description, search: Search) -> Text {
+  var heading: List<Text> = ["setting"]
     + description.levels.map(level => "{level.name} moves")
     + ["cost ns", "saved", "timeouts"]
-    + wait_names.map(name => "{name} ns")
-    + ["target"]
+  if description.lists_kinds() {
+    heading.append(description.kinds.map(kind => "{kind.name} turns"))
+  }
 
-  rows = [heading] + search.summaries.map(summary => summary_row(summary, plain_cost_ns))
-  var verdict = List<List<Text>>()
+  for index, target in search.targets {
+    heading.push("{wait_name(description.kinds[index].name, target.percentile)} ns")
+  }
+
+  heading.push("target")
+  table_of([heading] + search.summaries.map(summary => summary_row(description, search, summary)))
+}
+
+fn summary_row(description: Description, search: Search, summary: Summary) -> List<Text> {
+  saved = saving(summary.cost_ns, search.summaries[0].cost_ns)
+  var row = [flags_of(summary.policy)]
+    + summary.moves.map(moves => moves.with_commas())
+    + [summary.cost_ns.with_commas(), saved, summary.timeouts.with_commas()]
+  if description.lists_kinds() { row.append(summary.turns.map(turns => turns.with_commas())) }
+  row.append(summary.waits_ns.map(wait_cell))
+  row.push(if summary.is_on_target { "met" } else { "missed" })
+  row
+}
+
+fn verdict(description: Description, search: Search) -> List<List<Text>> {
+  var lines = List<List<Text>>()
   waits_ns = if search.best is some(best) {
     cost_ns = best.cost_ns()
-    saved = saving(cost_ns, plain_cost_ns)
-    verdict.push(["recommended", flags_of(best.policy())])
-    verdict.push(["cost", "{cost_ns.with_commas()} ns, which saves {saved} of a plain queue's"])
+    saved = saving(cost_ns, search.summaries[0].cost_ns)
+    lines.push(["recommended", flags_of(best.policy())])
+    lines.push(["cost", "{cost_ns.with_commas()} ns, which saves {saved} of a plain queue's"])
     search.targets.map(target => target.measure(best))
   } else {
     closest = search.closest()
-    verdict.push(["closest", flags_of(closest.policy)])
+    lines.push(["closest", flags_of(closest.policy)])
     copy closest.waits_ns
   }
 
   for index, target in search.targets {
-    outcome = if waits_ns[index] is some(wait_ns) {
-      "{wait_names[index]} {comparison(wait_ns, target)}"
-    } else {
-      "{description.kinds[index].name} had no turn"
-    }
-
-    verdict.push(["waiting", outcome])
+    lines.push(["waiting", outcome(description.kinds[index].name, target, waits_ns[index])])
   }
 
-  "{table_of(rows)}\n{unicode.format_table(verdict, [])}"
-}
-
-fn summary_row(summary: Summary, plain_cost_ns: Int) -> List<Text> {
-  saved = saving(summary.cost_ns, plain_cost_ns)
-  [flags_of(summary.policy)]
-    + summary.moves.map(moves => moves.with_commas())
-    + [summary.cost_ns.with_commas(), saved, summary.timeouts.with_commas()]
-    + summary.waits_ns.map(wait_cell)
-    + [if summary.is_on_target { "met" } else { "missed" }]
+  lines
 }
 
 fn wait_name(kind_name: Str, percentile: Percentile) -> Text {
@@ -143,9 +147,11 @@ fn wait_name(kind_name: Str, percentile: Percentile) -> Text {
   if kind_name.is_empty() { rank } else { "{kind_name} {rank}" }
 }
 
-fn comparison(wait_ns: Int, target: Target) -> Text {
+fn outcome(kind_name: Str, target: Target, measured_ns: Int?) -> Text {
+  wait_ns = measured_ns else return "{kind_name} had no turn"
+  name = wait_name(kind_name, target.percentile)
   side = if wait_ns <= target.wait_ns { "within" } else { "over" }
-  "{wait_ns.with_commas()} ns, {side} {target.wait_ns.with_commas()}"
+  "{name} {wait_ns.with_commas()} ns, {side} {target.wait_ns.with_commas()}"
 }
 
 fn saving(cost_ns: Int, plain_cost_ns: Int) -> Text {

@@ -43,12 +43,14 @@ pub fn Target.measure(self, series: Series) -> Int? {
   wait_ns
 }
 
-// What's kept of each series. `waits_ns` has each target's measure of it.
+// What's kept of each series. `turns` has an item for each kind, and `waits_ns` has each target's
+// measure of the series.
 pub data Summary {
   policy: Policy,
   moves: List<Int>,
   cost_ns: Int,
   timeouts: Int,
+  turns: List<Int>,
   waits_ns: List<Int?>,
   is_on_target: Bool,
 }
@@ -107,6 +109,7 @@ pub fn Search.add(edit self, take series: Series) {
     and summary.policy == (old series).policy()
     and summary.cost_ns == (old series).cost_ns()
     and summary.moves == (old series).moves()
+    and summary.turns == (old series).tallies().map(tally => tally.turns)
     and summary.waits_ns == @targets.map(target => target.measure(old series))
     and summary.is_on_target == @targets.all(target => target.is_met_by(old series))
   claim identical(@best, old @best) or identical(@best, some(old series))
@@ -141,6 +144,7 @@ fn summarize(series: Series, targets: [Target]) -> Summary {
     moves: series.moves(),
     cost_ns: series.cost_ns(),
     timeouts: series.timeouts(),
+    turns: series.tallies().map(tally => tally.turns),
     waits_ns: targets.map(target => target.measure(series)),
     is_on_target: targets.all(target => target.is_met_by(series)),
   }

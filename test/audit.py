@@ -395,12 +395,14 @@ def check_tune_with_kinds():
         flags = [] if row[0] == "plain queue" else row[0].split()
         _, trace = report_and_trace("run", "machine.json", *flags)
         turns = read_trace()
-        waits = [wait_at([t for t in turns if t["core"] in kind["cores"]], 95) for kind in kinds]
+        by_kind = [[turn for turn in turns if turn["core"] in kind["cores"]] for kind in kinds]
+        waits = [wait_at(own, 95) for own in by_kind]
         costs[row[0]] = sum(turn["transfer_ns"] for turn in turns)
-        assert numbers(" ".join([row[3], *row[6:9]])) == [costs[row[0]], *waits], row
+        figures = [*map(len, by_kind), *waits]
+        assert numbers(" ".join([row[3], *row[6:-1]])) == [costs[row[0]], *figures], row
         if all(wait <= kind.get("wait_ns", 20000) for wait, kind in zip(waits, kinds)):
             met[row[0]] = trace
-        assert (row[9] == "met") == (row[0] in met), row
+        assert (row[-1] == "met") == (row[0] in met), row
 
     best = min(met, key=costs.get)
     assert verdict.splitlines()[0] == f"recommended  {best}" and met[best] == best_trace
