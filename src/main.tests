@@ -699,3 +699,36 @@ test "tune shows that a setting only costs more because a kind gets more turns" 
     expect column(report, "idle turns") == ["6,666", "5,001"]
   })
 }
+
+test "tune shows the longest wait, which a percentile hides" with scenarios {
+  with_tool(() => {
+    write_sockets(3, [`"turns": 1000, "think_ns": 50, "data": [{"lines": 8, "touched": 3}]`])
+    stdout = """
+      setting        socket moves  core moves  cost ns  saved  timeouts  p99 ns  longest ns  target
+      plain queue           1,746       1,131  185,910   0.0%         0   1,801       1,895     met
+      --limits 4            1,465       1,344  159,940  14.0%         0   1,921       2,002     met
+      --limits 16             501       2,051   70,610  62.0%         0   3,490       3,565  missed
+      --limits 1000             5       2,393   24,430  86.9%         0     259     124,208     met
+
+      recommended  --limits 1000
+      cost         24,430 ns, which saves 86.9% of a plain queue's
+      waiting      p99 259 ns, within 2,500
+      longest      124,208 ns
+
+      """
+
+    flags = "--wait-ns 2500 --percentile 99 --try-limits 4,16,1000 --no-passive"
+    expect run_command("tune d.json {flags}") == CommandResult { stdout }
+  })
+}
+
+test "a recommendation that starves most threads shows their wait" with scenarios {
+  with_tool(() => {
+    scenarios.write_file("d.json", two_sockets)
+    flags = "--wait-ns 25000 --percentile 99 --try-limits 64,10000 --no-passive"
+    report = run_command("tune d.json {flags}").stdout
+    expect report.contains("recommended  --limits 10000,10000\n")
+    expect report.ends_with("p99 1,277 ns, within 25,000\nlongest      1,832,085 ns\n")
+    expect column(report, "longest ns").last() == "1,832,085"
+  })
+}
