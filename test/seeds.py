@@ -133,6 +133,8 @@ def check_tune(width, workload, seeds, wait_ns, percentile, grid, settings):
             row[f"{kind['name']} turns"] = f"{len(turns_of(kind, turns)):,}"
         for kind in kinds:
             [row[f"{wait_name(kind)} ns"]] = cells(wait(kind, turns))
+        if percentile < 100:
+            row["longest ns"] = f"{wait_at(turns, 100):,}"
         row["target"] = "met" if excesses[setting] <= 0 else "missed"
 
     met = [setting for setting, row in rows.items() if row["target"] == "met"]
@@ -144,6 +146,8 @@ def check_tune(width, workload, seeds, wait_ns, percentile, grid, settings):
             ["cost", f"{costs[best]:,} ns, which saves {rows[best]['saved']} of a plain queue's"],
             *(["waiting", waiting(kind, turns)] for kind in kinds),
         ]
+        if percentile < 100:
+            verdict.append(["longest", f"{wait_at(turns, 100):,} ns"])
     else:
         closest = min(excesses, key=excesses.get)
         verdict = [["closest", closest]]
