@@ -10,20 +10,23 @@ Build it with `stet release -o out/nearby`.
 ## Try it
 ```
 $ out/nearby tune examples/two-sockets.json --wait-ns 25000 --percentile 99 --try-limits 1,16,64 --no-passive
-setting         socket moves  cluster moves  core moves    cost ns   saved  timeouts  p99 ns  target
-plain queue           34,704         19,361      15,918  5,129,936    0.0%         0  20,906     met
---limits 1,1          46,859         16,614       6,510  6,365,760  -24.1%         0  24,760     met
---limits 16,1         10,598         40,977      18,408  3,131,736   39.0%         0  13,453     met
---limits 16,16        10,598             37      58,957  1,980,724   61.4%         0  17,386     met
---limits 64,1          2,652         45,426      21,892  2,397,984   53.3%         0  28,563  missed
---limits 64,16         2,652          7,980      58,951  1,344,852   73.8%         0  21,455     met
---limits 64,64         2,652             32      66,548  1,118,096   78.2%         0  43,640  missed
+setting         socket moves  cluster moves  core moves    cost ns   saved  timeouts  p99 ns  longest ns  target
+plain queue           34,704         19,361      15,918  5,129,936    0.0%         0  20,906      21,757     met
+--limits 1,1          46,859         16,614       6,510  6,365,760  -24.1%         0  24,760      25,810     met
+--limits 16,1         10,598         40,977      18,408  3,131,736   39.0%         0  13,453      13,873     met
+--limits 16,16        10,598             37      58,957  1,980,724   61.4%         0  17,386      17,643     met
+--limits 64,1          2,652         45,426      21,892  2,397,984   53.3%         0  28,563      29,214  missed
+--limits 64,16         2,652          7,980      58,951  1,344,852   73.8%         0  21,455      21,714     met
+--limits 64,64         2,652             32      66,548  1,118,096   78.2%         0  43,640      43,982  missed
 
 recommended  --limits 64,16
 cost         1,344,852 ns, which saves 73.8% of a plain queue's
 waiting      p99 21,455 ns, within 25,000
+longest      21,714 ns
 ```
 `--limits 64,16` lets a socket take 64 turns in a row, and a cluster 16, while anyone outside it waits.
+A starved thread has just one long wait, which a percentile can hide. So below the 100th, `tune` also
+shows the longest wait of any turn. That plays no part in its choice.
 
 ```
 out/nearby run examples/two-sockets.json --limits 64,16 --active 2 --rotate 32 --trace order.csv
@@ -75,15 +78,16 @@ tries each setting with the description's seed and each of the next N − 1.
 $ out/nearby tune examples/two-sockets.json --wait-ns 25000 --percentile 99 --try-limits 4,16 --no-passive --seeds 10
 seeds 1 to 10, taken together
 
-setting         socket moves  cluster moves  core moves     cost ns  saved  timeouts  p99 ns  target
-plain queue          341,069        179,050     179,711  50,246,812   0.0%         0  21,282     met
---limits 4,4         318,766         43,913     337,149  44,054,228  12.3%         0  18,525     met
---limits 16,4        105,990        235,741     358,097  26,445,604  47.4%         0  11,789     met
---limits 16,16       105,990            390     589,192  19,804,704  60.6%         0  17,386     met
+setting         socket moves  cluster moves  core moves     cost ns  saved  timeouts  p99 ns  longest ns  target
+plain queue          341,069        179,050     179,711  50,246,812   0.0%         0  21,282      23,164     met
+--limits 4,4         318,766         43,913     337,149  44,054,228  12.3%         0  18,525      19,811     met
+--limits 16,4        105,990        235,741     358,097  26,445,604  47.4%         0  11,789      13,003     met
+--limits 16,16       105,990            390     589,192  19,804,704  60.6%         0  17,386      17,905     met
 
 recommended  --limits 16,16
 cost         19,804,704 ns, which saves 60.6% of a plain queue's
 waiting      p99 17,386 ns, within 25,000
+longest      17,905 ns
 ```
 Turns, elapsed time, timeouts, moves and costs are sums over a setting's trials, for each kind too.
 Medians, percentiles and longest waits come from all their turns together, and `tune` goes by these
@@ -120,18 +124,19 @@ from the farthest other copy, and leaves only its own.
 its starving. A kind that had no turn misses.
 ```
 $ out/nearby tune examples/kinds.json --wait-ns 25000 --percentile 99 --no-passive
-setting      socket moves  core moves    cost ns  saved  timeouts  update turns  lookup turns  net turns  update p99 ns  lookup p99 ns  net p99 ns  target
-plain queue        36,474      28,329  4,716,828   0.0%         0         2,578         6,468        954          4,817          5,448       4,874     met
---limits 1         40,596      24,529  5,165,868  -9.5%         0         2,577         6,405      1,018          5,095          5,735       5,040     met
---limits 4         33,720      31,408  4,423,296   6.2%         0         2,522         6,375      1,103          4,658          5,204       4,674     met
---limits 16        15,714      43,069  2,402,508  49.1%         0         2,612         6,799        589          8,440          8,749       8,808     met
---limits 64         5,280      48,397  1,214,364  74.3%         0         2,556         7,060        384         17,755         18,429      18,977  missed
+setting      socket moves  core moves    cost ns  saved  timeouts  update turns  lookup turns  net turns  update p99 ns  lookup p99 ns  net p99 ns  longest ns  target
+plain queue        36,474      28,329  4,716,828   0.0%         0         2,578         6,468        954          4,817          5,448       4,874       6,134     met
+--limits 1         40,596      24,529  5,165,868  -9.5%         0         2,577         6,405      1,018          5,095          5,735       5,040       6,159     met
+--limits 4         33,720      31,408  4,423,296   6.2%         0         2,522         6,375      1,103          4,658          5,204       4,674       5,774     met
+--limits 16        15,714      43,069  2,402,508  49.1%         0         2,612         6,799        589          8,440          8,749       8,808       9,888     met
+--limits 64         5,280      48,397  1,214,364  74.3%         0         2,556         7,060        384         17,755         18,429      18,977      20,166  missed
 
 recommended  --limits 16
 cost         2,402,508 ns, which saves 49.1% of a plain queue's
 waiting      update p99 8,440 ns, within 25,000
 waiting      lookup p99 8,749 ns, within 25,000
 waiting      net p99 8,808 ns, within 10,000
+longest      9,888 ns
 ```
 A setting also changes how many of the turns each kind gets, and a turn of one kind may move far more
 data than another's. So `saved` can compare different work: a setting looks cheap if it gives more turns to

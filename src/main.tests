@@ -419,16 +419,17 @@ test "tune recommends the cheapest setting that meets every kind's target" with 
   with_tool(() => {
     write_kinds(turns: 20, regions: [1], kinds: batch_and_net)
     stdout = """
-      setting      socket moves  core moves  cost ns  saved  timeouts  batch turns  net turns  batch p75 ns  net p75 ns  target
-      plain queue            13           6    1,360   0.0%         0           13          7           400         310     met
-      --limits 2             13           6    1,360   0.0%         0           13          7           400         310     met
-      --limits 4              8          11      910  33.1%         0           15          5           310         530     met
-      --limits 8              5          14      640  52.9%         0           17          3           110         970  missed
+      setting      socket moves  core moves  cost ns  saved  timeouts  batch turns  net turns  batch p75 ns  net p75 ns  longest ns  target
+      plain queue            13           6    1,360   0.0%         0           13          7           400         310         400     met
+      --limits 2             13           6    1,360   0.0%         0           13          7           400         310         400     met
+      --limits 4              8          11      910  33.1%         0           15          5           310         530         530     met
+      --limits 8              5          14      640  52.9%         0           17          3           110         970         970  missed
 
       recommended  --limits 4
       cost         910 ns, which saves 33.1% of a plain queue's
       waiting      batch p75 310 ns, within 400
       waiting      net p75 530 ns, within 530
+      longest      530 ns
 
       """
 
@@ -441,11 +442,11 @@ test "the closest setting has the least excess over any kind's target" with scen
   with_tool(() => {
     write_kinds(turns: 20, regions: [1], kinds: [batch_and_net.join(", ").replace("530", "450")])
     stdout = """
-      setting      socket moves  core moves  cost ns  saved  timeouts  batch turns  net turns  batch p50 ns  net p50 ns  target
-      plain queue            13           6    1,360   0.0%         0           13          7           310         310  missed
-      --limits 2             13           6    1,360   0.0%         0           13          7           310         310  missed
-      --limits 4              8          11      910  33.1%         0           15          5           110         530  missed
-      --limits 8              5          14      640  52.9%         0           17          3           110         970  missed
+      setting      socket moves  core moves  cost ns  saved  timeouts  batch turns  net turns  batch p50 ns  net p50 ns  longest ns  target
+      plain queue            13           6    1,360   0.0%         0           13          7           310         310         400  missed
+      --limits 2             13           6    1,360   0.0%         0           13          7           310         310         400  missed
+      --limits 4              8          11      910  33.1%         0           15          5           110         530         530  missed
+      --limits 8              5          14      640  52.9%         0           17          3           110         970         970  missed
 
       closest  --limits 4
       waiting  batch p50 110 ns, within 200
@@ -650,15 +651,16 @@ test "tune takes each kind's percentile from all the seeds' turns" with scenario
     stdout = """
       seeds 999 to 1001, taken together
 
-      setting      socket moves  core moves  cost ns  saved  timeouts  pool turns  net turns  pool p90 ns  net p90 ns  target
-      plain queue           298         165   31,450   0.0%         0         150         30        1,527       1,617     met
-      --limits 2            290         172   30,720   2.3%         0         151         29        1,757       1,732     met
-      --limits 8            184         231   20,710  34.1%         0         151         29        2,265       2,202  missed
+      setting      socket moves  core moves  cost ns  saved  timeouts  pool turns  net turns  pool p90 ns  net p90 ns  longest ns  target
+      plain queue           298         165   31,450   0.0%         0         150         30        1,527       1,617       1,673     met
+      --limits 2            290         172   30,720   2.3%         0         151         29        1,757       1,732       2,012     met
+      --limits 8            184         231   20,710  34.1%         0         151         29        2,265       2,202       2,779  missed
 
       recommended  --limits 2
       cost         30,720 ns, which saves 2.3% of a plain queue's
       waiting      pool p90 1,757 ns, within 5,000
       waiting      net p90 1,732 ns, within 2,000
+      longest      2,012 ns
 
       """
 

@@ -86,7 +86,13 @@ fn table_of(rows: [List<Text>]) -> Text {
 
 // A row for each setting, and then the verdict. The first setting is the plain queue.
 pub fn of_search(description: Description, search: Search) -> Text {
-  "{settings_table(description, search)}\n{unicode.format_table(verdict(description, search), [])}"
+  verdict = if search.best is some(best) {
+    recommendation(description, search, best)
+  } else {
+    closest_miss(description, search)
+  }
+
+  "{settings_table(description, search)}\n{unicode.format_table(verdict, [])}"
 }
 
 fn settings_table(description: Description, search: Search) -> Text {
@@ -101,6 +107,7 @@ fn settings_table(description: Description, search: Search) -> Text {
     heading.push("{wait_name(description.kinds[index].name, target.percentile)} ns")
   }
 
+  if hides_longest_wait(search) { heading.push("longest ns") }
   heading.push("target")
   table_of([heading] + search.summaries.map(summary => summary_row(description, search, summary)))
 }
@@ -112,26 +119,39 @@ fn summary_row(description: Description, search: Search, summary: Summary) -> Li
     + [summary.cost_ns.with_commas(), saved, summary.timeouts.with_commas()]
   if description.lists_kinds() { row.append(summary.turns.map(turns => turns.with_commas())) }
   row.append(summary.waits_ns.map(wait_cell))
+  if hides_longest_wait(search) { row.push(summary.longest_ns.with_commas()) }
   row.push(if summary.is_on_target { "met" } else { "missed" })
   row
 }
 
-fn verdict(description: Description, search: Search) -> List<List<Text>> {
-  var lines = List<List<Text>>()
-  waits_ns = if search.best is some(best) {
-    cost_ns = best.cost_ns()
-    saved = saving(cost_ns, search.summaries[0].cost_ns)
-    lines.push(["recommended", flags_of(best.policy())])
-    lines.push(["cost", "{cost_ns.with_commas()} ns, which saves {saved} of a plain queue's"])
-    search.targets.map(target => target.measure(best))
-  } else {
-    closest = search.closest()
-    lines.push(["closest", flags_of(closest.policy)])
-    copy closest.waits_ns
+// A starved thread has just one long wait, which falls outside any percentile but the 100th.
+fn hides_longest_wait(search: Search) -> Bool {
+  search.targets.any(target => target.percentile < whole)
+}
+
+fn recommendation(description: Description, search: Search, best: Series) -> List<List<Text>> {
+  cost_ns = best.cost_ns()
+  saved = saving(cost_ns, search.summaries[0].cost_ns)
+  var lines: List<List<Text>> = [
+    ["recommended", flags_of(best.policy())],
+    ["cost", "{cost_ns.with_commas()} ns, which saves {saved} of a plain queue's"],
+  ]
+  for index, target in search.targets {
+    lines.push(["waiting", outcome(description.kinds[index].name, target, target.measure(best))])
   }
 
+  if hides_longest_wait(search) {
+    lines.push(["longest", "{best.longest_wait_ns().with_commas()} ns"])
+  }
+
+  lines
+}
+
+fn closest_miss(description: Description, search: Search) -> List<List<Text>> {
+  closest = search.closest()
+  var lines: List<List<Text>> = [["closest", flags_of(closest.policy)]]
   for index, target in search.targets {
-    lines.push(["waiting", outcome(description.kinds[index].name, target, waits_ns[index])])
+    lines.push(["waiting", outcome(description.kinds[index].name, target, closest.waits_ns[index])])
   }
 
   lines

@@ -45,6 +45,19 @@ pub fn Series.count(self, is_counted: fn(Turn) -> Bool) -> Int {
   @trials.sum(one => one.journal.turns.count(is_counted))
 }
 
+pub fn Series.longest_wait_ns(self) -> Int {
+  claim every turn in turns_of(@trials) { turn.began_ns - turn.request.asked_ns <= result }
+  claim result == 0
+    or any turn in turns_of(@trials) { turn.began_ns - turn.request.asked_ns == result }
+
+  var longest_ns = 0
+  for one in @trials {
+    for turn in one.journal.turns { longest_ns = max(longest_ns, turn.wait_ns()) }
+  }
+
+  longest_ns
+}
+
 pub fn Series.elapsed_ns(self) -> Int { @trials.sum(one => one.journal.elapsed_ns()) }
 
 pub fn Series.timeouts(self) -> Int {

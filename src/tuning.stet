@@ -52,6 +52,7 @@ pub data Summary {
   timeouts: Int,
   turns: List<Int>,
   waits_ns: List<Int?>,
+  longest_ns: Int,
   is_on_target: Bool,
 }
 
@@ -111,6 +112,7 @@ pub fn Search.add(edit self, take series: Series) {
     and summary.moves == (old series).moves()
     and summary.turns == (old series).tallies().map(tally => tally.turns)
     and summary.waits_ns == @targets.map(target => target.measure(old series))
+    and summary.longest_ns == (old series).longest_wait_ns()
     and summary.is_on_target == @targets.all(target => target.is_met_by(old series))
   claim identical(@best, old @best) or identical(@best, some(old series))
 
@@ -146,6 +148,7 @@ fn summarize(series: Series, targets: [Target]) -> Summary {
     timeouts: series.timeouts(),
     turns: series.tallies().map(tally => tally.turns),
     waits_ns: targets.map(target => target.measure(series)),
+    longest_ns: series.longest_wait_ns(),
     is_on_target: targets.all(target => target.is_met_by(series)),
   }
 }

@@ -310,15 +310,16 @@ def check_tune():
         result = nearby("tune", "machine.json", *flags)
         assert result.returncode == 0, result.stderr
         table, verdict = result.stdout.split("\n\n")
-        setting, cost, waiting = (line[13:] for line in verdict.splitlines())
+        setting, cost, waiting, longest = (line[13:] for line in verdict.splitlines())
         limits = re.match(r"--limits (\d+),(\d+)", setting).groups()
         rotate = 16 if "--rotate 16" in setting else None
         _, total, waits, _ = audit(description, [int(limit) for limit in limits], rotate)
         assert numbers(waiting) == [waits[1979], target] and waits[1979] <= target
+        assert numbers(longest) == [waits[-1]]
 
         rows = [re.split(r"  +", row) for row in table.splitlines()[1:]]
-        assert all((row[8] == "met") == (numbers(row[7])[0] <= target) for row in rows)
-        met = {row[0]: numbers(row[4])[0] for row in rows if row[8] == "met"}
+        assert all((row[-1] == "met") == (numbers(row[7])[0] <= target) for row in rows)
+        met = {row[0]: numbers(row[4])[0] for row in rows if row[-1] == "met"}
         assert numbers(cost)[0] == total == met[setting] == min(met.values())
         plain = next(numbers(row[4])[0] for row in rows if row[0] == "plain queue")
         for row in rows:
@@ -398,7 +399,7 @@ def check_tune_with_kinds():
         by_kind = [[turn for turn in turns if turn["core"] in kind["cores"]] for kind in kinds]
         waits = [wait_at(own, 95) for own in by_kind]
         costs[row[0]] = sum(turn["transfer_ns"] for turn in turns)
-        figures = [*map(len, by_kind), *waits]
+        figures = [*map(len, by_kind), *waits, wait_at(turns, 100)]
         assert numbers(" ".join([row[3], *row[6:-1]])) == [costs[row[0]], *figures], row
         if all(wait <= kind.get("wait_ns", 20000) for wait, kind in zip(waits, kinds)):
             met[row[0]] = trace
