@@ -734,3 +734,90 @@ test "a recommendation that starves most threads shows their wait" with scenario
     expect column(report, "longest ns").last() == "1,832,085"
   })
 }
+
+test "tune doesn't recommend a setting that one seed alone would miss with" with scenarios {
+  with_tool(() => {
+    scenarios.write_file("d.json", with_kinds.replace(`"wait_ns": 10000`, `"wait_ns": 8900`))
+    flags = "--wait-ns 25000 --percentile 99 --no-passive --seeds 8"
+    report = run_command("tune d.json {flags}").stdout
+    expect report.contains("recommended  --limits 4\n")
+    expect column(report, "target") == ["met", "met", "met", "missed (seed 2)", "missed (seed 1)"]
+  })
+}
+
+test "a row names the first seed that missed, even if its pooled wait is within" with scenarios {
+  with_tool(() => {
+    write_sockets(3, [
+      `"turns": 60, "think_ns": 150, "seed": 999, "data": [{"lines": 8, "touched": 3}]`,
+    ])
+
+    stdout = """
+      seeds 999 to 1002, taken together
+
+      setting      socket moves  core moves  cost ns  saved  timeouts  p90 ns  longest ns              target
+      plain queue           407         253   43,230   0.0%         0   1,495       1,673                 met
+      --limits 2            393         266   41,960   2.9%         0   1,698       2,037                 met
+      --limits 4            372         268   39,880   7.7%         0   1,705       1,984                 met
+      --limits 8            236         359   27,190  37.1%         0   2,120       2,490  missed (seed 1001)
+
+      recommended  --limits 4
+      cost         39,880 ns, which saves 7.7% of a plain queue's
+      waiting      p90 1,705 ns, within 2,150
+      longest      1,984 ns
+
+      """
+
+    flags = "--wait-ns 2150 --percentile 90 --try-limits 2,4,8 --no-passive --seeds 4"
+    expect run_command("tune d.json {flags}") == CommandResult { stdout }
+  })
+}
+
+test "a kind has to have a turn in every trial" with scenarios {
+  with_tool(() => {
+    kinds = [`{"name": "near", "cores": [0, 1]}`, `{"name": "far", "cores": [2], "think_ns": 3000}`]
+    write_kinds(turns: 20, regions: [1], kinds)
+    stdout = """
+      seeds 1 to 6, taken together
+
+      setting      socket moves  core moves  cost ns  saved  timeouts  near turns  far turns  near longest ns  far longest ns           target
+      plain queue             2         112    1,320   0.0%         0         119          1              400             163  missed (seed 1)
+      --limits 64             1         113    1,230   6.8%         0         119          1              110             823  missed (seed 1)
+
+      closest  plain queue
+      waiting  near longest 400 ns, within 2,500 (seed 2)
+      waiting  far had no turn (seed 1)
+
+      """
+
+    flags = "--wait-ns 2500 --try-limits 64 --no-passive --seeds 6"
+    expect run_command("tune kinds.json {flags}") == no_setting_met(stdout)
+  })
+}
+
+test "the closest setting goes by single trials, and shows each kind's worst" with scenarios {
+  with_tool(() => {
+    write_sockets(3, [
+      `"turns": 60, "think_ns": 600, "seed": -3, "data": [{"lines": 8, "touched": 3}]`,
+      `"kinds": [{"name": "pool", "cores": [0, 1, 2, 3, 4]}`,
+      `{"name": "net", "cores": [5], "wait_ns": 300}]`,
+    ])
+
+    stdout = """
+      seeds -3 to -1, taken together
+
+      setting      socket moves  core moves  cost ns  saved  timeouts  pool turns  net turns  pool p50 ns  net p50 ns  longest ns            target
+      plain queue           297         195   31,650   0.0%         0         147         33          816         694       1,524  missed (seed -3)
+      --limits 1            329         162   34,520  -9.1%         0         149         31          839         784       1,856  missed (seed -3)
+      --limits 2            277         214   29,840   5.7%         0         147         33          701         663       1,945  missed (seed -3)
+      --limits 4            266         225   28,850   8.8%         0         147         33          685         656       1,647  missed (seed -3)
+
+      closest  --limits 2
+      waiting  pool p50 707 ns, within 3,000 (seed -1)
+      waiting  net p50 663 ns, over 300 (seed -2)
+
+      """
+
+    flags = "--wait-ns 3000 --percentile 50 --try-limits 1,2,4 --no-passive --seeds 3"
+    expect run_command("tune d.json {flags}") == no_setting_met(stdout)
+  })
+}
