@@ -12,8 +12,8 @@ None.
    group's turns.
 4. Reported transfer costs match the recorded order of reads and writes exactly, and the kinds' turns,
    timeouts and costs add up to the totals.
-5. A recommended setting met every kind's target in its trials, taken together, and no setting that did
-   so cost less. Without `kinds`, all threads are one kind.
+5. A recommended setting met every kind's target in each one of its trials, and no tried setting that
+   did so cost less. Without `kinds`, all threads are one kind.
 6. The same description and flags always give the same report and trace from `run` and from `tune`.
 7. Running a recommended setting, or any other row of `tune`, with the same `--seeds` gives the very
    cost, turns and waits that `tune` showed for it.

@@ -62,7 +62,18 @@ pub type Search {
   pub readonly summaries: List<Summary> = [],
   pub readonly best: Series? = none,
 }
-  // The recommended setting met every kind's target, going by its own trials' recorded turns.
+  // The recommended setting met every kind's target in each trial, going by its recorded turns.
+  claim if @best is some(series) {
+    every one in series.trials {
+      every target in @targets {
+        own = one.journal.turns.filter(turn => target.cores.has(turn.request.core))
+        on_time = own.count(turn => turn.began_ns - turn.request.asked_ns <= target.wait_ns)
+        own.size > 0 and on_time * 100_000 >= own.size * target.percentile.units
+      }
+    }
+  }
+
+  // So it did in all of them together, which is the figure that's shown for it.
   claim if @best is some(series) {
     every target in @targets {
       own = turns_of(series.trials).filter(turn => target.cores.has(turn.request.core))

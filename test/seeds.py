@@ -35,7 +35,7 @@ def separate_runs(width, workload, seeds, flags):
         elapsed += int(report[0][2][1].split()[2].replace(",", ""))
         moves = [total + int(row[1].replace(",", "")) for total, row in zip(moves, report[1][1:])]
         with open("seeds.csv") as file:
-            turns += csv.DictReader(file)
+            turns += ({**turn, "seed": seed} for turn in csv.DictReader(file))
     return turns, elapsed, moves
 
 
@@ -52,6 +52,10 @@ def wait_at(turns, percentile):
 
 def turns_of(kind, turns):
     return [turn for turn in turns if turn.get("kind") == kind.get("name")]
+
+
+def alone(seed, turns):
+    return [turn for turn in turns if turn["seed"] == seed]
 
 
 def cells(*numbers):
@@ -118,12 +122,17 @@ def check_tune(width, workload, seeds, wait_ns, percentile, grid, settings):
         side = "within" if excess(kind, turns) <= 0 else "over"
         return f"{wait_name(kind)} {wait(kind, turns):,} ns, {side} {target(kind):,}"
 
+    def with_seed(text, seed):
+        return f"{text} (seed {seed})" if len(seeds) > 1 else text
+
     rows, records, costs, excesses = {}, {}, {}, {}
     for setting in ["plain queue", *settings]:
         flags = [] if setting == "plain queue" else setting.split()
         turns, moves = check_run(width, workload, seeds, *flags)
         records[setting], costs[setting] = turns, total(turns, "transfer_ns")
-        excesses[setting] = max(excess(kind, turns) for kind in kinds)
+        by_seed = {seed: max(excess(kind, alone(seed, turns)) for kind in kinds) for seed in seeds}
+        excesses[setting] = max(by_seed.values())
+        misses = [seed for seed in seeds if by_seed[seed] > 0]
         row = rows[setting] = {"setting": setting}
         row |= {f"{name} moves": f"{count:,}" for name, count in zip(PRICES, moves)}
         row["cost ns"] = f"{costs[setting]:,}"
@@ -135,7 +144,7 @@ def check_tune(width, workload, seeds, wait_ns, percentile, grid, settings):
             [row[f"{wait_name(kind)} ns"]] = cells(wait(kind, turns))
         if percentile < 100:
             row["longest ns"] = f"{wait_at(turns, 100):,}"
-        row["target"] = "met" if excesses[setting] <= 0 else "missed"
+        row["target"] = with_seed("missed", misses[0]) if misses else "met"
 
     met = [setting for setting, row in rows.items() if row["target"] == "met"]
     if met:
@@ -150,8 +159,10 @@ def check_tune(width, workload, seeds, wait_ns, percentile, grid, settings):
             verdict.append(["longest", f"{wait_at(turns, 100):,} ns"])
     else:
         closest = min(excesses, key=excesses.get)
-        verdict = [["closest", closest]]
-        verdict += (["waiting", waiting(kind, records[closest])] for kind in kinds)
+        turns, verdict = records[closest], [["closest", closest]]
+        for kind in kinds:
+            worst = max(seeds, key=lambda seed: excess(kind, alone(seed, turns)))
+            verdict.append(["waiting", with_seed(waiting(kind, alone(worst, turns)), worst)])
 
     table = [list(rows["plain queue"]), *(list(row.values()) for row in rows.values())]
     flags, exit_code = ("--wait-ns", wait_ns, "--percentile", percentile, *grid), 0 if met else 1
