@@ -46,13 +46,12 @@ None.
   modeled: add a region of one line, which every kind writes, to stand for them.
 - Each turn draws a start in every region, even one that its kind doesn't touch. So the nth turn has
   the same starts whichever kind takes it. A run of lines wraps around at the end of its region.
-- A kind that had no turn misses its target. `closest` is the first row whose greatest excess over a
-  kind's target is least. No turn is an infinite excess, so all rows with such a kind tie.
+- A kind that had no turn in a trial misses its target. `closest` is the first row whose greatest excess
+  over a kind's target, in any one trial, is least. No turn is an infinite excess, so all rows with such a
+  trial tie, and the first such trial is that kind's worst.
 - Kinds' names are case-sensitive. A region needs a valid `touched` even if every kind has `data`.
 - Only threads go passive, never groups. A passive thread is served at once if its queue is empty.
 - "The least data" is the least transfer cost, and not the fewest lines moved.
-- With `--seeds`, a target goes by the turns of all the trials together. So a setting can meet it though
-  one seed alone would miss at that percentile, or gives a kind no turn.
 - A description has to be valid for one trial before `--seeds` is held against the caps. If it isn't,
   the message names the file, and not the flag.
 - `null` means that an optional field is left out, so a kind can't turn off the workload's `patience_ns`.

@@ -90,8 +90,13 @@ waiting      p99 17,386 ns, within 25,000
 longest      17,905 ns
 ```
 Turns, elapsed time, timeouts, moves and costs are sums over a setting's trials, for each kind too.
-Medians, percentiles and longest waits come from all their turns together, and `tune` goes by these
-figures. `run` with the same `--seeds` gives any row's numbers again.
+Medians, percentiles and longest waits come from all their turns together. `run` with the same `--seeds`
+gives any row's numbers again.
+
+A setting meets the target only if each of its trials would alone. So a row can miss though the waits
+that it shows are within the target, and it names the first seed that missed, as in `missed (seed 2)`.
+If every row missed, `closest` is the one whose greatest excess in any one trial is least, and its
+`waiting` lines give each kind's worst trial.
 
 Above one seed, `--trace` is refused. The caps of 100 million turns and 2^32 reads and writes apply to a
 setting's trials together, and all their records are held at once: 100 seeds of 10,000 turns on 256
@@ -188,7 +193,7 @@ lock reaches them, can keep it from a waiter. That can't happen on the simulated
   timeouts and cost. Its waits are those of all their turns.
 - The caps refuse a `--seeds` exactly when the trials together have too many turns, or too many reads and
   writes for some kind, or the last seed is too large. They never refuse `--seeds 1`.
-- A setting met the target exactly when, in its trials together, every kind had a turn, and each kind's
+- A setting met the target exactly when, in each one of its trials, every kind had a turn, and each kind's
   wait at the percentile is within its own target.
 - Of the settings that `tune` tried, it recommends the cheapest that met the target, if any did. One that
   it didn't try may be cheaper: it never tries an inner limit above an outer one, such as `--limits 1,64`.

@@ -57,7 +57,9 @@ fn run_search(file: Path, flags: Tune) {
     search.add(series.run(description, policy, flags.seeds))
   }
 
-  print(report.of_seeds(description, flags.seeds) + report.of_search(description, search))
+  print(
+    report.of_seeds(description, flags.seeds) + report.of_search(description, flags.seeds, search)
+  )
   save_trace(trace_file, description, search.best else fail Failure.target_missed)
 }
 

@@ -617,11 +617,11 @@ test "tune drops a setting that only met the target with a lucky seed" with scen
     four = """
       seeds 1 to 4, taken together
 
-      setting      socket moves  core moves  cost ns  saved  timeouts  longest ns  target
-      plain queue           275         158   29,080   0.0%         0       1,961     met
-      --limits 2            256         177   27,370   5.9%         0       2,272     met
-      --limits 4            224         199   24,390  16.1%         0       1,945     met
-      --limits 8            152         255   17,750  39.0%         0       2,373  missed
+      setting      socket moves  core moves  cost ns  saved  timeouts  longest ns           target
+      plain queue           275         158   29,080   0.0%         0       1,961              met
+      --limits 2            256         177   27,370   5.9%         0       2,272              met
+      --limits 4            224         199   24,390  16.1%         0       1,945              met
+      --limits 8            152         255   17,750  39.0%         0       2,373  missed (seed 4)
 
       recommended  --limits 4
       cost         24,390 ns, which saves 16.1% of a plain queue's
@@ -636,7 +636,9 @@ test "tune drops a setting that only met the target with a lucky seed" with scen
     // The first seed alone would meet this target.
     missed = run_command("{tune.replace("2350", "1700")} --seeds 4")
     expect missed.exit_code == 1 and missed.stdout.starts_with("seeds 1 to 4, taken together\n\n")
-    expect missed.stdout.ends_with("closest  --limits 4\nwaiting  longest 1,945 ns, over 1,700\n")
+    expect missed.stdout.ends_with(
+      "closest  --limits 4\nwaiting  longest 1,945 ns, over 1,700 (seed 2)\n"
+    )
   })
 }
 
@@ -651,10 +653,10 @@ test "tune takes each kind's percentile from all the seeds' turns" with scenario
     stdout = """
       seeds 999 to 1001, taken together
 
-      setting      socket moves  core moves  cost ns  saved  timeouts  pool turns  net turns  pool p90 ns  net p90 ns  longest ns  target
-      plain queue           298         165   31,450   0.0%         0         150         30        1,527       1,617       1,673     met
-      --limits 2            290         172   30,720   2.3%         0         151         29        1,757       1,732       2,012     met
-      --limits 8            184         231   20,710  34.1%         0         151         29        2,265       2,202       2,779  missed
+      setting      socket moves  core moves  cost ns  saved  timeouts  pool turns  net turns  pool p90 ns  net p90 ns  longest ns             target
+      plain queue           298         165   31,450   0.0%         0         150         30        1,527       1,617       1,673                met
+      --limits 2            290         172   30,720   2.3%         0         151         29        1,757       1,732       2,012                met
+      --limits 8            184         231   20,710  34.1%         0         151         29        2,265       2,202       2,779  missed (seed 999)
 
       recommended  --limits 2
       cost         30,720 ns, which saves 2.3% of a plain queue's
@@ -736,6 +738,7 @@ test "a recommendation that starves most threads shows their wait" with scenario
 }
 
 test "tune doesn't recommend a setting that one seed alone would miss with" with scenarios {
+  set_time_limit(120s)
   with_tool(() => {
     scenarios.write_file("d.json", with_kinds.replace(`"wait_ns": 10000`, `"wait_ns": 8900`))
     flags = "--wait-ns 25000 --percentile 99 --no-passive --seeds 8"

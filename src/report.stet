@@ -29,7 +29,7 @@ pub fn of_seeds(description: Description, seeds: SeedCount) -> Text {
 }
 
 pub fn of_series(description: Description, series: Series) -> Text {
-  waits = Waits.of(series, description.cores) else panic("a trial has a turn")
+  waits = Waits.of(series.trials, description.cores) else panic("a trial has a turn")
   median = waits.at(50).with_commas()
   p99 = waits.at(99).with_commas()
   longest = waits.at(100).with_commas()
@@ -62,7 +62,7 @@ fn kinds_table(description: Description, series: Series) -> Text {
   for index, tally in series.tallies() {
     kind = description.kinds[index]
     numbers = [kind.cores.size, tally.turns, tally.timeouts, tally.cost_ns]
-    waits = Waits.of(series, kind.cores)
+    waits = Waits.of(series.trials, kind.cores)
     percentiles: List<Percentile> = [50, 99, 100]
     rows.push(
       [kind.name]
@@ -85,17 +85,17 @@ fn table_of(rows: [List<Text>]) -> Text {
 }
 
 // A row for each setting, and then the verdict. The first setting is the plain queue.
-pub fn of_search(description: Description, search: Search) -> Text {
+pub fn of_search(description: Description, seeds: SeedCount, search: Search) -> Text {
   verdict = if search.best is some(best) {
     recommendation(description, search, best)
   } else {
-    closest_miss(description, search)
+    closest_miss(description, seeds, search)
   }
 
-  "{settings_table(description, search)}\n{unicode.format_table(verdict, [])}"
+  "{settings_table(description, seeds, search)}\n{unicode.format_table(verdict, [])}"
 }
 
-fn settings_table(description: Description, search: Search) -> Text {
+fn settings_table(description: Description, seeds: SeedCount, search: Search) -> Text {
   var heading: List<Text> = ["setting"]
     + description.levels.map(level => "{level.name} moves")
     + ["cost ns", "saved", "timeouts"]
@@ -109,10 +109,17 @@ fn settings_table(description: Description, search: Search) -> Text {
 
   if hides_longest_wait(search) { heading.push("longest ns") }
   heading.push("target")
-  table_of([heading] + search.summaries.map(summary => summary_row(description, search, summary)))
+  table_of(
+    [heading] + search.summaries.map(summary => summary_row(description, seeds, search, summary))
+  )
 }
 
-fn summary_row(description: Description, search: Search, summary: Summary) -> List<Text> {
+fn summary_row(
+  description: Description,
+  seeds: SeedCount,
+  search: Search,
+  summary: Summary,
+) -> List<Text> {
   saved = saving(summary.cost_ns, search.summaries[0].cost_ns)
   var row = [flags_of(summary.policy)]
     + summary.moves.map(moves => moves.with_commas())
@@ -120,7 +127,7 @@ fn summary_row(description: Description, search: Search, summary: Summary) -> Li
   if description.lists_kinds() { row.append(summary.turns.map(turns => turns.with_commas())) }
   row.append(summary.waits_ns.map(wait_cell))
   if hides_longest_wait(search) { row.push(summary.longest_ns.with_commas()) }
-  row.push(if summary.is_on_target { "met" } else { "missed" })
+  row.push(summary.first_miss.map(trial => "missed{seed_of(description, seeds, trial)}") else "met")
   row
 }
 
@@ -137,7 +144,8 @@ fn recommendation(description: Description, search: Search, best: Series) -> Lis
     ["cost", "{cost_ns.with_commas()} ns, which saves {saved} of a plain queue's"],
   ]
   for index, target in search.targets {
-    lines.push(["waiting", outcome(description.kinds[index].name, target, target.measure(best))])
+    waiting = outcome(description.kinds[index].name, target, target.measure(best.trials))
+    lines.push(["waiting", waiting])
   }
 
   if hides_longest_wait(search) {
@@ -147,14 +155,21 @@ fn recommendation(description: Description, search: Search, best: Series) -> Lis
   lines
 }
 
-fn closest_miss(description: Description, search: Search) -> List<List<Text>> {
+fn closest_miss(description: Description, seeds: SeedCount, search: Search) -> List<List<Text>> {
   closest = search.closest()
   var lines: List<List<Text>> = [["closest", flags_of(closest.policy)]]
   for index, target in search.targets {
-    lines.push(["waiting", outcome(description.kinds[index].name, target, closest.waits_ns[index])])
+    worst = closest.worst[index]
+    waiting = outcome(description.kinds[index].name, target, worst.wait_ns)
+    lines.push(["waiting", waiting + seed_of(description, seeds, worst.trial)])
   }
 
   lines
+}
+
+// Says which trial is meant, if a setting has several.
+fn seed_of(description: Description, seeds: SeedCount, trial: Size) -> Text {
+  if seeds == 1 { "" } else { " (seed {description.workload.seed + trial})" }
 }
 
 fn wait_name(kind_name: Str, percentile: Percentile) -> Text {

@@ -39,12 +39,6 @@ pub fn Series.turn_count(self) -> Int {
   @trials.sum(one => one.journal.turns.size)
 }
 
-pub fn Series.count(self, is_counted: fn(Turn) -> Bool) -> Int {
-  claim result == turns_of(@trials).count(is_counted)
-
-  @trials.sum(one => one.journal.turns.count(is_counted))
-}
-
 pub fn Series.longest_wait_ns(self) -> Int {
   claim every turn in turns_of(@trials) { turn.began_ns - turn.request.asked_ns <= result }
   claim result == 0

@@ -1,40 +1,57 @@
 // Which settings to try, and which of them to recommend.
 import ./description { Kind }
 import ./hierarchy { Core }
+import ./journal { Turn }
 import ./policy { Policy }
 import ./series { Series, turns_of }
+import ./trial { Trial }
 import ./wait_list { Count, Sidelining }
 import ./waits { Percentile, Waits, whole }
 
-// One kind's target. The threads on these cores have to get a turn, and at least `percentile`
-// percent of their turns have to begin within `wait_ns` of being asked for.
+// One kind's target. In each trial, the threads on these cores have to get a turn, and at least
+// `percentile` percent of their turns have to begin within `wait_ns` of being asked for.
 pub data Target { cores: List<Core>, wait_ns: Size, percentile: Percentile }
 
-pub fn Target.is_met_by(self, series: Series) -> Bool {
-  // A kind misses only if it had no turn, or more of its waits were too long than the percentile
-  // leaves room for.
-  spec own = turns_of(series.trials).filter(turn => @cores.has(turn.request.core))
-  claim result
-    == (own.size > 0
-      and own.count(turn => turn.began_ns - turn.request.asked_ns > @wait_ns) * 100_000
-        <= own.size * (100_000 - @percentile.units))
+// A kind misses only if it had no turn, or more of its waits were too long than the percentile
+// leaves room for.
+spec fn Target.allows(self, turns: [Turn]) -> Bool {
+  own = turns.filter(turn => @cores.has(turn.request.core))
+  own.size > 0
+    and own.count(turn => turn.began_ns - turn.request.asked_ns > @wait_ns) * 100_000
+      <= own.size * (100_000 - @percentile.units)
+}
 
-  taken = series.count(turn => @cores.has(turn.request.core))
-  on_time = series.count(turn => @cores.has(turn.request.core) and turn.wait_ns() <= @wait_ns)
+proof fn pooling_keeps_target(target: Target, trials: [Trial]) {
+  require trials.size > 0, every one in trials { target.allows(one.journal.turns) }
+  claim target.allows(turns_of(trials))
+
+  earlier = trials[..trials.size - 1]
+  prove turns_of(trials) == turns_of(earlier) + trials[trials.size - 1].journal.turns
+  if earlier.size > 0 { pooling_keeps_target(target, earlier) }
+}
+
+pub fn Target.is_met_by(self, trial: Trial) -> Bool {
+  claim result == @allows(trial.journal.turns)
+
+  turns = trial.journal.turns
+  taken = turns.count(turn => @cores.has(turn.request.core))
+  on_time = turns.count(turn => @cores.has(turn.request.core) and turn.wait_ns() <= @wait_ns)
+
+  spec own = turns.filter(turn => @cores.has(turn.request.core))
   prove taken == own.size
   prove own.count(turn => turn.began_ns - turn.request.asked_ns > @wait_ns) == taken - on_time
   taken > 0 and on_time * whole.units >= taken * @percentile.units
 }
 
-// Returns the wait at the target's percentile, which is what a report shows beside the verdict, or
-// none if the kind had no turn.
-pub fn Target.measure(self, series: Series) -> Int? {
-  claim (result is some(wait) and wait <= @wait_ns) == @is_met_by(series)
+// Returns the wait at the target's percentile in these trials together, which is what a report
+// shows, or none if the kind had no turn.
+pub fn Target.measure(self, trials: [Trial]) -> Int? {
+  claim (result is some(wait) and wait <= @wait_ns) == @allows(turns_of(trials))
 
-  waits = try Waits.of(series, @cores)
+  waits = try Waits.of(trials, @cores)
   wait_ns = waits.at(@percentile)
 
-  spec own = turns_of(series.trials).filter(turn => @cores.has(turn.request.core))
+  spec own = turns_of(trials).filter(turn => @cores.has(turn.request.core))
   spec on_time = waits.sorted_ns.count(wait => wait <= @wait_ns)
   prove own.size == waits.sorted_ns.size
   prove own.count(turn => turn.began_ns - turn.request.asked_ns > @wait_ns) == own.size - on_time
@@ -43,17 +60,45 @@ pub fn Target.measure(self, series: Series) -> Int? {
   wait_ns
 }
 
-// What's kept of each series. `turns` has an item for each kind, and `waits_ns` has each target's
-// measure of the series.
+// A target's measure of one trial, which is known by its position in the series.
+pub data Reading { trial: Size, wait_ns: Int? }
+
+// Returns the first trial in which the kind did worst.
+fn Target.worst_of(self, series: Series) -> Reading {
+  claim (result.wait_ns is some(wait) and wait <= @wait_ns)
+    == every one in series.trials { @allows(one.journal.turns) }
+
+  readings = List.filled_by(series.trials.size, trial => {
+    Reading { trial, wait_ns: @measure(series.trials[trial..trial + 1]) }
+  })
+
+  prove every trial, reading in readings {
+    (reading.wait_ns is some(wait) and wait <= @wait_ns)
+      == @allows(series.trials[trial].journal.turns)
+  } by {
+    prove turns_of(series.trials[trial..trial + 1]) == series.trials[trial].journal.turns
+  }
+
+  readings.max_by(reading => @excess_ns(reading)) else panic("a series has a trial")
+}
+
+// No wait comes near the largest Int, so that stands for the infinite excess of having no turn.
+fn Target.excess_ns(self, reading: Reading) -> Int {
+  wait_ns = reading.wait_ns else return Int.max_value()
+  wait_ns - @wait_ns
+}
+
+// What's kept of each series. `turns`, `waits_ns` and `worst` have an item for each kind.
 pub data Summary {
   policy: Policy,
   moves: List<Int>,
   cost_ns: Int,
   timeouts: Int,
   turns: List<Int>,
-  waits_ns: List<Int?>,
+  waits_ns: List<Int?>,  // of all the trials together
   longest_ns: Int,
-  is_on_target: Bool,
+  worst: List<Reading>,
+  first_miss: Size?,  // the position of the first trial in which any kind missed its target
 }
 
 // The settings so far. Only the best keeps its records, so memory doesn't grow with the search.
@@ -82,14 +127,15 @@ pub type Search {
     }
   }
 
-  // Each verdict agrees with the waits that are kept beside it.
+  // Each verdict agrees with the worst waits that are kept beside it.
   claim every summary in @summaries {
-    summary.is_on_target == are_within(summary.waits_ns, @targets)
+    (summary.first_miss is none)
+      == are_within(summary.worst.map(reading => reading.wait_ns), @targets)
   }
 
   // There's a recommendation if any setting met the target, and none that did cost less.
   claim every summary in @summaries {
-    if summary.is_on_target {
+    if summary.first_miss is none {
       @best is some(series) and series.cost_ns() <= summary.cost_ns
     }
   }
@@ -122,30 +168,38 @@ pub fn Search.add(edit self, take series: Series) {
     and summary.cost_ns == (old series).cost_ns()
     and summary.moves == (old series).moves()
     and summary.turns == (old series).tallies().map(tally => tally.turns)
-    and summary.waits_ns == @targets.map(target => target.measure(old series))
+    and summary.waits_ns == @targets.map(target => target.measure((old series).trials))
     and summary.longest_ns == (old series).longest_wait_ns()
-    and summary.is_on_target == @targets.all(target => target.is_met_by(old series))
+    and summary.first_miss == (old series).trials.find_where(one => {
+      not @targets.all(target => target.allows(one.journal.turns))
+    })
+
   claim identical(@best, old @best) or identical(@best, some(old series))
 
   summary = summarize(series, @targets)
   is_cheaper = if @best is some(best) { summary.cost_ns < best.cost_ns() } else { true }
 
-  if summary.is_on_target and is_cheaper { @best = series }
+  if summary.first_miss is none and is_cheaper {
+    prove every target in @targets { target.allows(turns_of(series.trials)) } by {
+      pooling_keeps_target(target, series.trials)
+    }
+
+    @best = series
+  }
+
   @summaries.push(summary)
 }
 
-// Returns the first setting whose greatest excess over a kind's target is least.
+// Returns the first setting whose greatest excess over a kind's target, in any trial, is least.
 pub fn Search.closest(self) -> read Summary {
   @summaries.min_by(summary => greatest_excess_ns(summary, @targets))
     else panic("a search has a trial")
 }
 
-// No wait comes near the largest Int, so that stands for the infinite excess of having no turn.
 fn greatest_excess_ns(summary: Summary, targets: [Target]) -> Int {
   var greatest = 0
   for index, target in targets {
-    wait_ns = summary.waits_ns[index] else return Int.max_value()
-    greatest = max(greatest, wait_ns - target.wait_ns)
+    greatest = max(greatest, target.excess_ns(summary.worst[index]))
   }
 
   greatest
@@ -158,9 +212,10 @@ fn summarize(series: Series, targets: [Target]) -> Summary {
     cost_ns: series.cost_ns(),
     timeouts: series.timeouts(),
     turns: series.tallies().map(tally => tally.turns),
-    waits_ns: targets.map(target => target.measure(series)),
+    waits_ns: targets.map(target => target.measure(series.trials)),
     longest_ns: series.longest_wait_ns(),
-    is_on_target: targets.all(target => target.is_met_by(series)),
+    worst: targets.map(target => target.worst_of(series)),
+    first_miss: series.trials.find_where(one => not targets.all(target => target.is_met_by(one))),
   }
 }
 

@@ -31,8 +31,8 @@ test "the wait that's shown agrees with the verdict" (
   series = series_of(1, [([first] + rest).map(wait => (0, Int(wait)))])
   summary = summarize(series, [Target { cores: [0], wait_ns, percentile }])
   shown_ns = summary.waits_ns[0] else panic("core 0 had a turn")
-  expect summary.is_on_target == (shown_ns <= wait_ns)
-  expect Target { cores: [0], wait_ns: shown_ns, percentile }.is_met_by(series)
+  expect (summary.first_miss is none) == (shown_ns <= wait_ns)
+  expect Target { cores: [0], wait_ns: shown_ns, percentile }.is_met_by(series.trials[0])
 }
 
 test "the grid has the plain queue, and each nesting of limits, with and without passive lists" {
@@ -61,7 +61,7 @@ test "other kinds' short waits don't hide one that's starved or shut out" {
     [(0, 100), (6, 10), (1, 500), (6, 500)],
   ])
 
-  expect search.summaries.map(summary => summary.is_on_target) == [false, false, true]
+  expect search.summaries.map(summary => summary.first_miss is none) == [false, false, true]
   expect search.best is some(best) and best.policy().limits == [3]
 }
 
@@ -77,9 +77,13 @@ test closest_of {
   [(0, 900)], [(0, 0)]                     => 1
 }
 
-test "a target goes by all the trials' turns, even if one trial alone would miss it" {
-  series = series_of(1, [[(0, 50)], [(6, 1)], [(0, 10), (0, 5), (0, 7)]])
+test "a target goes by each trial's turns, even if all of them together would meet it" {
+  series = series_of(1, [[(0, 10), (0, 5), (0, 7)], [(0, 50)], [(6, 1)], [(6, 1)]])
   target = Target { cores: [0], wait_ns: 10, percentile: 75 }
-  expect target.is_met_by(series) and target.measure(series) == 10
-  expect not Target { ..target, percentile: 75.001 }.is_met_by(series)
+  expect series.trials.map(one => target.is_met_by(one)) == [true, false, false, false]
+  expect Target { ..target, percentile: 75.001 }.measure(series.trials) == 50
+
+  summary = summarize(series, [target])
+  expect summary.waits_ns == [10] and summary.first_miss == 1
+  expect summary.worst == [Reading { trial: 2, wait_ns: none }]
 }

@@ -1,7 +1,8 @@
 // Percentiles of the waits in a setting's trials.
 import ./hierarchy { Core }
 import ./journal { Turn }
-import ./series { Series, turns_of }
+import ./series { turns_of }
+import ./trial { Trial }
 
 pub type Percent = Decimal(3)
 pub type Percentile = Percent where 0 < it <= 100
@@ -14,8 +15,8 @@ pub type Waits { pub readonly sorted_ns: List<Int> } where sorted_ns.size > 0
   }
 
 // Returns the waits of these cores' threads, or none if they had no turn.
-pub fn Waits.of(series: Series, cores: [Core]) -> Waits? {
-  spec own = turns_of(series.trials).filter(turn => cores.has(turn.request.core))
+pub fn Waits.of(trials: [Trial], cores: [Core]) -> Waits? {
+  spec own = turns_of(trials).filter(turn => cores.has(turn.request.core))
   claim (result is none) == own.is_empty()
   claim if result is some(waits) {
     is_permutation(waits.sorted_ns, own.map(turn => turn.began_ns - turn.request.asked_ns))
@@ -26,8 +27,8 @@ pub fn Waits.of(series: Series, cores: [Core]) -> Waits? {
   }
 
   var sorted_ns = List<Int>()
-  for index, trial in series.trials {
-    invariant sorted_ns == waits_on(cores, turns_of(series.trials[..index]))
+  for index, trial in trials {
+    invariant sorted_ns == waits_on(cores, turns_of(trials[..index]))
 
     spec earlier_ns = sorted_ns
     for at, turn in trial.journal.turns {
