@@ -824,3 +824,68 @@ test "the closest setting goes by single trials, and shows each kind's worst" wi
     expect run_command("tune d.json {flags}") == no_setting_met(stdout)
   })
 }
+
+test "tune warns that a large region's caches never warmed up" with scenarios {
+  with_tool(() => {
+    scenarios.write_file("d.json", two_sockets.replace(`"lines": 16`, `"lines": 1000000`))
+    flags = "--wait-ns 25000 --percentile 99 --try-limits 16,64 --no-passive"
+    result = run_command("tune d.json {flags}")
+    expect result.exit_code == 0 and result.stdout.contains("recommended  --limits 64,16\n")
+    expect result.stdout.lines().last()
+      == "warning      58,383 of 70,000 reads and writes were free first touches; try more turns"
+  })
+}
+
+test "the warning counts first reads and first writes, in every trial" with scenarios {
+  with_tool(() => {
+    write_sockets(3, [
+      `"turns": 400, "think_ns": 150`,
+      `"data": [{"lines": 1, "touched": 1}, {"lines": 1000, "touched": 3}]`,
+      `"kinds": [{"name": "put", "cores": [0, 3]}`,
+      `{"name": "get", "cores": [1, 4], "data": [{}, {"read": 4}]}]`,
+    ])
+
+    stdout = """
+      seeds 1 to 2, taken together
+
+      setting      socket moves  core moves  cost ns  saved  timeouts  put turns  get turns  put longest ns  get longest ns  target
+      plain queue         1,016         275  104,350   0.0%         0        391        409           1,253           1,346     met
+      --limits 4            889         305   91,950  11.9%         0        395        405           2,010           1,884     met
+      --limits 16           847         335   88,050  15.6%         0        391        409           4,487           4,298     met
+
+      recommended  --limits 16
+      cost         88,050 ns, which saves 15.6% of a plain queue's
+      waiting      put longest 4,487 ns, within 10,000
+      waiting      get longest 4,298 ns, within 10,000
+      warning      1,526 of 3,200 reads and writes were free first touches; try more turns
+
+      """
+
+    flags = "--wait-ns 10000 --try-limits 4,16 --no-passive --seeds 2"
+    expect run_command("tune d.json {flags}") == CommandResult { stdout }
+  })
+}
+
+test "there's no warning until over a tenth of the touches are first ones" with scenarios {
+  with_tool(() => {
+    two_lines = `"think_ns": 0, "data": [{"lines": 2, "touched": 2}]`
+    write_sockets(3, [`"turns": 10`, two_lines])
+    stdout = """
+      setting      socket moves  core moves  cost ns  saved  timeouts  longest ns  target
+      plain queue             6          12      720   0.0%         0         960     met
+      --limits 4              4          14      540  25.0%         0         960     met
+
+      recommended  --limits 4
+      cost         540 ns, which saves 25.0% of a plain queue's
+      waiting      longest 960 ns, within 5,000
+
+      """
+
+    tune = "tune d.json --wait-ns 5000 --try-limits 4 --no-passive"
+    expect run_command(tune) == CommandResult { stdout }
+
+    write_sockets(3, [`"turns": 9`, two_lines])
+    expect run_command(tune).stdout.lines().last()
+      == "warning      2 of 18 reads and writes were free first touches; try more turns"
+  })
+}
