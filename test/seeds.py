@@ -58,6 +58,15 @@ def alone(seed, turns):
     return [turn for turn in turns if turn["seed"] == seed]
 
 
+def touches_in(turns):
+    """Returns the seed and the line of each read or write."""
+    return [
+        (turn["seed"], line)
+        for turn in turns
+        for line in turn.get("reads", "").split() + turn["lines"].split()
+    ]
+
+
 def cells(*numbers):
     return ["-" if number is None else f"{number:,}" for number in numbers]
 
@@ -157,6 +166,10 @@ def check_tune(width, workload, seeds, wait_ns, percentile, grid, settings):
         ]
         if percentile < 100:
             verdict.append(["longest", f"{wait_at(turns, 100):,} ns"])
+        touches = touches_in(turns)
+        if len(set(touches)) * 10 > len(touches):
+            cold = f"{len(set(touches)):,} of {len(touches):,} reads and writes"
+            verdict.append(["warning", f"{cold} were free first touches; try more turns"])
     else:
         closest = min(excesses, key=excesses.get)
         turns, verdict = records[closest], [["closest", closest]]
