@@ -64,6 +64,10 @@ and each row of `tune` has the numbers that `run` gives for that setting. If a t
 waiter's patience runs out, the handoff comes first ([NOTES.md](NOTES.md) has the order of all ties),
 so only `stress` races the two.
 
+Each trial starts with empty caches, and a line's first touch is free, so a short trial of a large region
+looks too good. If more than a tenth of the recommended setting's reads and writes were first touches, `tune`
+ends with a `warning` that counts them. Raise `turns` until it goes away, since more seeds won't help.
+
 A machine has at most 256 cores, and each thread takes two file descriptors. On four
 real cores, a million turns of 256 threads took 26 s and 203 MB. The record takes 17 bytes for each
 read or write, and `tune` holds two settings' records at once. Each timeout is played out too, so a run

@@ -35,6 +35,7 @@ pub type Caches {
   // The reported numbers are exactly those of the recorded order.
   claim every level in 0..@moves.size { @moves[level] == moves_across(@hierarchy, @touches, level) }
   claim @cost_ns == cost_of(@hierarchy, @transfer_ns, @touches)
+  claim @owners.size == first_touches_in(@touches)
   claim every method {
     @hierarchy == old @hierarchy and @transfer_ns == old @transfer_ns
   }
@@ -74,6 +75,13 @@ pub fn Caches.touch(edit self, touch: Touch) {
   @touches.push(touch)
 }
 
+// A line has an owner from its first touch on.
+pub fn Caches.first_touch_count(self) -> Size {
+  claim result == first_touches_in(@touches)
+
+  @owners.size
+}
+
 // Returns the level of the nearest copy, or none if the core has one.
 fn nearest(hierarchy: Hierarchy, core: Core, owner: Core, readers: [Core]) -> Size? {
   claim result == nearest_level(hierarchy, core, [owner] + readers)
@@ -104,6 +112,8 @@ fn farthest(hierarchy: Hierarchy, core: Core, owner: Core, readers: [Core]) -> S
 
 // The cores that have a copy of the line after these touches, oldest first.
 spec fn copies_of(touches: [Touch], line: Line) -> [Core] {
+  claim (result.size > 0) == touches.any(touch => touch.line == line)
+
   last = touches.last() else return []
   before = copies_of(touches[..touches.size - 1], line)
   if last.line != line { return before }
@@ -165,4 +175,10 @@ pub spec fn cost_of(hierarchy: Hierarchy, transfer_ns: [Size], touches: [Touch])
   before = cost_of(hierarchy, transfer_ns, earlier)
   level = crossing(hierarchy, earlier, last) else return before
   before + (transfer_ns.get(level) else 0)
+}
+
+pub spec fn first_touches_in(touches: [Touch]) -> Int {
+  last = touches.last() else return 0
+  earlier = touches[..touches.size - 1]
+  first_touches_in(earlier) + if earlier.any(touch => touch.line == last.line) { 0 } else { 1 }
 }

@@ -75,6 +75,7 @@ test "tune recommends the simplest of the cheapest settings, or says that none w
       recommended  plain queue
       cost         1,200 ns, which saves 0.0% of a plain queue's
       waiting      longest 350 ns, within 350
+      warning      3 of 15 reads and writes were free first touches; try more turns
 
       """
 

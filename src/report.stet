@@ -152,6 +152,12 @@ fn recommendation(description: Description, search: Search, best: Series) -> Lis
     lines.push(["longest", "{best.longest_wait_ns().with_commas()} ns"])
   }
 
+  (first_touches, touches) = (best.first_touch_count(), best.touch_count())
+  if first_touches * 10 > touches {
+    share = "{first_touches.with_commas()} of {touches.with_commas()}"
+    lines.push(["warning", "{share} reads and writes were free first touches; try more turns"])
+  }
+
   lines
 }
 

@@ -1,4 +1,5 @@
 // One setting's trials, one for each seed, taken together.
+import ./caches { first_touches_in }
 import ./description { Description, SeedCount }
 import ./journal { Tally, Turn, is_tally_of }
 import ./policy { Policy }
@@ -64,6 +65,15 @@ pub fn Series.cost_ns(self) -> Int {
   claim result == turns_of(@trials).sum(turn => turn.transfer_ns)
 
   @trials.sum(one => one.journal.caches.cost_ns)
+}
+
+pub fn Series.touch_count(self) -> Int { @trials.sum(one => one.journal.caches.touches.size) }
+
+// Each trial starts with empty caches, so a line has a first touch in each trial that uses it.
+pub fn Series.first_touch_count(self) -> Int {
+  claim result == @trials.sum(one => first_touches_in(one.journal.caches.touches))
+
+  @trials.sum(one => one.journal.caches.first_touch_count())
 }
 
 // Returns an item for each level.
