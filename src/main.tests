@@ -890,3 +890,92 @@ test "there's no warning until over a tenth of the touches are first ones" with 
       == "warning      2 of 18 reads and writes were free first touches; try more turns"
   })
 }
+
+test "tune finds a cheapest setting whose inner limit is above its outer one" with scenarios {
+  with_tool(() => {
+    write_two_sockets([
+      `"think_ns": 200, "kinds": [`
+        + `{"name": "w", "cores": [0, 1, 2, 3, 4, 5, 6, 7, 8, 9, 10, 11, 12, 13, 14, 15]}`,
+      `{"name": "net", "cores": [16], "think_ns": 3000, "wait_ns": 1500, "data": [{}, {}]}]`,
+    ])
+
+    report = run_command("tune d.json --wait-ns 100000 --try-limits 1,64 --no-passive").stdout
+    expect report.contains("recommended  --limits 1,64\ncost         1,036,528 ns")
+  })
+}
+
+const deep_levels: List<Str> = [
+  `{"name": "board", "count": 2, "transfer_ns": 200}`,
+  `{"name": "socket", "count": 2, "transfer_ns": 120}`,
+  `{"name": "die", "count": 2, "transfer_ns": 60}`,
+  `{"name": "cluster", "count": 2, "transfer_ns": 40}`,
+  `{"name": "core", "count": 2, "transfer_ns": 12}`,
+]
+
+// A machine with these levels, and a workload with these fields, whose turns write four lines.
+fn write_levels(levels: [Str], fields: [Str]) {
+  source = """
+    \{
+      "machine": [{levels.join(", ")}],
+      "workload": \{
+        "hold_ns": 100, "think_ns": 20, "data": [\{ "lines": 4, "touched": 4 }], {fields.join(", ")}
+      }
+    }
+    """
+
+  scenarios.write_file("d.json", source)
+}
+
+test "tune tries every combination of limits on a machine of four levels" with scenarios {
+  with_tool(() => {
+    write_levels(deep_levels[1..], [
+      `"turns": 300, "kinds": [{"name": "w", "cores": [0, 1, 2, 3, 4, 5, 6, 7]}`,
+      `{"name": "net", "cores": [8], "think_ns": 3000, "wait_ns": 800, "data": [{}]}]`,
+    ])
+
+    stdout = """
+      setting            socket moves  die moves  cluster moves  core moves  cost ns   saved  timeouts  w turns  net turns  w longest ns  net longest ns  target
+      plain queue                   0        572            572           0   57,200    0.0%         0      287         13         2,239           2,372  missed
+      --limits 1,1,1                0      1,100              0           0   66,000  -15.4%         0      276         24         2,577             298     met
+      --limits 1,1,16               0      1,100              0           0   66,000  -15.4%         0      276         24         2,577             298     met
+      --limits 1,16,1               0        116          1,000           0   46,960   17.9%         0      280         20         9,718             244     met
+      --limits 1,16,16              0        104              8       1,040   19,040   66.7%         0      289         11        13,361             316     met
+      --limits 16,1,1               0      1,128              0           0   67,680  -18.3%         0      283         17         2,480           4,334  missed
+      --limits 16,1,16              0      1,128              0           0   67,680  -18.3%         0      283         17         2,480           4,334  missed
+      --limits 16,16,1              0         92          1,044           0   47,280   17.3%         0      285         15         9,685           3,134  missed
+      --limits 16,16,16             0         96              8       1,052   18,704   67.3%         0      290         10        14,257             969  missed
+
+      recommended  --limits 1,16,16
+      cost         19,040 ns, which saves 66.7% of a plain queue's
+      waiting      w longest 13,361 ns, within 100,000
+      waiting      net longest 316 ns, within 800
+
+      """
+
+    flags = "--wait-ns 100000 --try-limits 16,1 --no-passive"
+    expect run_command("tune d.json {flags}") == CommandResult { stdout }
+  })
+}
+
+test "tune tries no inner limit above an outer one on a machine of five levels" with scenarios {
+  with_tool(() => {
+    write_levels(deep_levels, [`"turns": 200`])
+    stdout = """
+      setting               board moves  socket moves  die moves  cluster moves  core moves  cost ns   saved  timeouts  longest ns  target
+      plain queue                   348           304         72             24          48  111,936    0.0%         0      20,988     met
+      --limits 1,1,1,1              796             0          0              0           0  159,200  -42.2%         0      27,900     met
+      --limits 16,1,1,1              48           748          0              0           0   99,360   11.2%         0      18,620     met
+      --limits 16,16,1,1             48             4        744              0           0   54,720   51.1%         0      21,177     met
+      --limits 16,16,16,1            48             4         16            728           0   40,160   64.1%         0      35,576     met
+      --limits 16,16,16,16           48             4         16             32         696   20,672   81.5%         0      39,183     met
+
+      recommended  --limits 16,16,16,16
+      cost         20,672 ns, which saves 81.5% of a plain queue's
+      waiting      longest 39,183 ns, within 100,000
+
+      """
+
+    flags = "--wait-ns 100000 --try-limits 1,16 --no-passive"
+    expect run_command("tune d.json {flags}") == CommandResult { stdout }
+  })
+}
