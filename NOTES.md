@@ -56,8 +56,9 @@ None.
   the message names the file, and not the flag.
 - `null` means that an optional field is left out, so a kind can't turn off the workload's `patience_ns`.
   `seed`, `read` and `write`, whose defaults are numbers, refuse `null`.
-- `tune` tries no inner limit above an outer one. The plain queue is a candidate too, and of two
-  trials that cost the same, the one listed first is recommended.
+- `tune` lists limits in rising order, with the outermost changing slowest. The plain queue is a
+  candidate too, and of two settings that cost the same, the one listed first is recommended.
+- A level whose `count` is 1 still counts toward the four levels on which `tune` tries every combination.
 - `tune --trace` saves nothing if no setting met the target.
 - `stress` uses only the workload's or the kinds' cores, and picks its own timeouts, of up to 200
   microseconds. Each thread holds its first turn for that long, so that a line forms. If nobody timed

@@ -13,8 +13,11 @@ $ out/nearby tune examples/two-sockets.json --wait-ns 25000 --percentile 99 --tr
 setting         socket moves  cluster moves  core moves    cost ns   saved  timeouts  p99 ns  longest ns  target
 plain queue           34,704         19,361      15,918  5,129,936    0.0%         0  20,906      21,757     met
 --limits 1,1          46,859         16,614       6,510  6,365,760  -24.1%         0  24,760      25,810     met
+--limits 1,16         46,859         16,614       6,510  6,365,760  -24.1%         0  24,760      25,810     met
+--limits 1,64         46,859         16,614       6,510  6,365,760  -24.1%         0  24,760      25,810     met
 --limits 16,1         10,598         40,977      18,408  3,131,736   39.0%         0  13,453      13,873     met
 --limits 16,16        10,598             37      58,957  1,980,724   61.4%         0  17,386      17,643     met
+--limits 16,64        10,598             37      58,957  1,980,724   61.4%         0  17,386      17,643     met
 --limits 64,1          2,652         45,426      21,892  2,397,984   53.3%         0  28,563      29,214  missed
 --limits 64,16         2,652          7,980      58,951  1,344,852   73.8%         0  21,455      21,714     met
 --limits 64,64         2,652             32      66,548  1,118,096   78.2%         0  43,640      43,982  missed
@@ -32,7 +35,9 @@ shows the longest wait of any turn. That plays no part in its choice.
 out/nearby run examples/two-sockets.json --limits 64,16 --active 2 --rotate 32 --trace order.csv
 out/nearby stress examples/two-sockets.json --limits 3,2 --active 2
 ```
-- **`tune`** tries a plain queue and a grid of settings. It exits with 1 if none met the target.
+- **`tune`** tries a plain queue and a grid of settings. It exits with 1 if none met the target. On a
+  machine of up to four levels, counting the cores, it tries every combination of `--try-limits`. That would
+  take too long on a deeper one, so there it tries no inner limit above an outer one, and may miss the cheapest.
 - **`run`** tries one setting. With `--active 2`, two threads queue in each innermost group, and the
   rest go on its passive list. `--rotate 32` lets the eldest of those in after at most 32 turns.
 - **`stress`** drops the model, and races real timeouts against handoffs as fast as it can.
@@ -85,6 +90,7 @@ seeds 1 to 10, taken together
 setting         socket moves  cluster moves  core moves     cost ns  saved  timeouts  p99 ns  longest ns  target
 plain queue          341,069        179,050     179,711  50,246,812   0.0%         0  21,282      23,164     met
 --limits 4,4         318,766         43,913     337,149  44,054,228  12.3%         0  18,525      19,811     met
+--limits 4,16        318,766         43,913     337,149  44,054,228  12.3%         0  18,525      19,811     met
 --limits 16,4        105,990        235,741     358,097  26,445,604  47.4%         0  11,789      13,003     met
 --limits 16,16       105,990            390     589,192  19,804,704  60.6%         0  17,386      17,905     met
 
@@ -200,7 +206,7 @@ lock reaches them, can keep it from a waiter. That can't happen on the simulated
 - A setting met the target exactly when, in each one of its trials, every kind had a turn, and each kind's
   wait at the percentile is within its own target.
 - Of the settings that `tune` tried, it recommends the cheapest that met the target, if any did. One that
-  it didn't try may be cheaper: it never tries an inner limit above an outer one, such as `--limits 1,64`.
+  it didn't try may be cheaper.
 
 The rest of the way to a report is only tested:
 - Before a trial: reading the flags and acting on them, filling in a kind's values from the file, and

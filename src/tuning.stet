@@ -231,19 +231,25 @@ pub fn Grid.policies(self, group_levels: Size) -> List<Policy> {
 
   var choices: List<List<Count>> = [[]]
   if group_levels > 0 {
-    choices.append(nested_limits(distinct(@limits), group_levels))
+    choices.append(limits_to_try(distinct(@limits), group_levels))
   }
 
   choices.flat_map(limits => sidelinings.map(sidelining => Policy { limits, sidelining }))
 }
 
-// A group's turns are also turns of the group around it, so a higher limit than that one's would
-// seldom be reached, and isn't tried.
-fn nested_limits(values: [Count], level_count: Size) -> List<List<Count>> {
+// A machine with more levels of groups than this has too many combinations of limits to try.
+const max_fully_searched_levels = 3
+
+// A group goes on past its limit while nobody outside it waits, so an inner limit above an outer
+// one can be the cheapest. Those are only left out to save time.
+fn limits_to_try(values: [Count], level_count: Size) -> List<List<Count>> {
+  tries_all = level_count <= max_fully_searched_levels
   var choices: List<List<Count>> = [[]]
   for _ in 0..level_count {
     choices = choices.flat_map(outer => {
-      values.filter(limit => outer.all(above => limit <= above)).map(limit => outer + [limit])
+      values
+        .filter(limit => tries_all or outer.all(above => limit <= above))
+        .map(limit => outer + [limit])
     })
   }
 

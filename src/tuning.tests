@@ -35,13 +35,13 @@ test "the wait that's shown agrees with the verdict" (
   expect Target { cores: [0], wait_ns: shown_ns, percentile }.is_met_by(series.trials[0])
 }
 
-test "the grid has the plain queue, and each nesting of limits, with and without passive lists" {
+test "the grid has the plain queue, and each pair of limits, with and without passive lists" {
   grid = Grid { limits: [8, 2, 8], active: [3], rotate: [5] }
   policies = grid.policies(2)
   expect policies[0] == Policy {}
   expect policies.filter(policy => policy.sidelining is none).map(policy => policy.limits)
-    == [[], [2, 2], [8, 2], [8, 8]]
-  expect policies.size == 8 and policies[7].sidelining == Sidelining { active: 3, rotate: 5 }
+    == [[], [2, 2], [2, 8], [8, 2], [8, 8]]
+  expect policies.size == 10 and policies[9].sidelining == Sidelining { active: 3, rotate: 5 }
   expect grid.policies(0).size == 2
 }
 
