@@ -1,7 +1,9 @@
 # Notes
 
 ## Open questions about the spec
-None.
+- Rule 7 has `run` give the waits in any row of `tune`, but `run` prints only the median, p99 and longest.
+  At another `--percentile`, the row's wait can only be worked out from each seed's trace. Should `run` take
+  `--percentile`? For now it doesn't.
 
 ## Rules that must always hold
 1. Only one thread holds the lock, even when waiters time out during a handoff.

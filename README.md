@@ -101,7 +101,7 @@ longest      17,905 ns
 ```
 Turns, elapsed time, timeouts, moves and costs are sums over a setting's trials, for each kind too.
 Medians, percentiles and longest waits come from all their turns together. `run` with the same `--seeds`
-gives any row's numbers again.
+gives any row's numbers again, though of the percentiles it shows only the 50th, 99th and 100th.
 
 A setting meets the target only if each of its trials would alone. So a row can miss though the waits
 that it shows are within the target, and it names the first seed that missed, as in `missed (seed 2)`.
@@ -200,11 +200,12 @@ lock reaches them, can keep it from a waiter. That can't happen on the simulated
 - With `--seeds`, a setting has one trial for each seed, counting up from the description's. The trials'
   descriptions differ in nothing else.
 - A setting's turns, timeouts, moves and cost are the sums of its trials', and so are each kind's turns,
-  timeouts and cost. Its waits are those of all their turns.
+  timeouts and cost. Its waits are those of all their turns, and the longest that `tune` keeps is their longest.
+- The count of first touches is that of each trial's recorded reads and writes, summed over the trials.
 - The caps refuse a `--seeds` exactly when the trials together have too many turns, or too many reads and
   writes for some kind, or the last seed is too large. They never refuse `--seeds 1`.
 - A setting met the target exactly when, in each one of its trials, every kind had a turn, and each kind's
-  wait at the percentile is within its own target.
+  wait at the percentile is within its own target. If it didn't, `tune` keeps the first trial that missed.
 - Of the settings that `tune` tried, it recommends the cheapest that met the target, if any did. One that
   it didn't try may be cheaper.
 
@@ -213,8 +214,8 @@ The rest of the way to a report is only tested:
   choosing which settings to try.
 - During it: drawing the pauses and the lines from the seed, taking as many turns as the description
   says, counting timeouts, and timing the waits and the whole run.
-- After it: getting the record back from the threads, working out `saved` and `closest`, and printing the
-  numbers and the trace.
+- After it: getting the record back from the threads, working out `saved`, `closest` and its worst trials,
+  deciding on the `warning`, and printing the numbers, the seeds and the trace.
 - That a trial repeats exactly. So it's only tested that `--seeds` adds up to separate runs, and that
   `run` gives the numbers that `tune` showed.
 
@@ -240,7 +241,8 @@ notes. How it notes a wait or the end of a turn is only tested.
   `tune` gives the same bytes on one processor as on all, and that `run` agrees with each row. It does
   all of that both with kinds and without.
 - test/seeds.py works out the reports of `run` and `tune` with `--seeds` again, from a separate run and
-  trace for each seed.
+  trace for each seed. It does that for every cell and line of `tune`, on drawn workloads and targets.
+- On machines of up to four levels, the grid has any drawn combination of limits just once.
 
 To read the lock, start with src/lock.stet. Each of its queues has a short latch of its own, in place
 of atomic words, so its real speed says nothing about a production lock's.
