@@ -125,6 +125,7 @@ fn draw_touches(
     lines = regions[index].lines
     first = rng.below(lines)
     for offset in 0..access.read + access.write {
+      // A region's reads come first, and its writes begin where they end.
       invariant touches.count(touch => not touch.is_write)
         == accesses[..index].sum(done => done.read) + min(offset, access.read)
       invariant touches.count(touch => touch.is_write)

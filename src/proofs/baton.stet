@@ -169,7 +169,6 @@ proof fn keeps_carrier(before: Snapshot, after: Snapshot, actor: Core) {
 
   sound_at_site(before, actor)
   chooses_a_member(before, after, actor)
-  unfold before.leads_to(after, actor)
 }
 
 proof fn keeps_thread(before: Snapshot, after: Snapshot, actor: Core, core: Core) {

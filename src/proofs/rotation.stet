@@ -53,7 +53,6 @@ proof fn stays_on_schedule(before: Snapshot, after: Snapshot, actor: Core, waite
   require before.is_sound(), before.leads_to(after, actor), before.is_on_schedule(waiter)
   claim after.is_on_schedule(waiter)
 
-  unfold before.leads_to(after, actor)
   if waiter == actor and after.threads[actor] is :waiting(stay) {
     stays_sound(before, after, actor)
     starts_on_schedule(after, waiter, stay)
