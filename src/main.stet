@@ -6,6 +6,7 @@ import ./description { Description, SeedCount }
 import ./options { Command, Counts, Run, Stress, Tune, default_rotate }
 import ./policy { Policy }
 import ./report
+import ./search_report { SearchReport }
 import ./series { Series }
 import ./stress
 import ./tuning { Search }
@@ -57,9 +58,8 @@ fn run_search(file: Path, flags: Tune) {
     search.add(series.run(description, policy, flags.seeds))
   }
 
-  print(
-    report.of_seeds(description, flags.seeds) + report.of_search(description, flags.seeds, search)
-  )
+  outcome = SearchReport { description, seeds: flags.seeds, search }
+  print(report.of_seeds(description, flags.seeds) + outcome.text())
   save_trace(trace_file, description, search.best else fail Failure.target_missed)
 }
 
