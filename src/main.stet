@@ -60,7 +60,8 @@ fn run_search(file: Path, flags: Tune) {
 
   outcome = SearchReport { description, seeds: flags.seeds, search }
   print(report.of_seeds(description, flags.seeds) + outcome.text())
-  save_trace(trace_file, description, search.best else fail Failure.target_missed)
+  best = search.best else fail Failure.target_missed
+  save_trace(trace_file, description, best.series)
 }
 
 fn run_stress(file: Path, flags: Stress) {

@@ -3,7 +3,7 @@ import unicode
 import ./description { Description, SeedCount }
 import ./report { flags_of, table_of, wait_cell }
 import ./series { Series }
-import ./tuning { Search, Summary }
+import ./tuning { Best, Search, Summary }
 import ./waits { whole }
 
 // The search's first setting is the plain queue.
@@ -61,27 +61,25 @@ fn SearchReport.met_or_missed(self, summary: Summary) -> Text {
   summary.first_miss.map(trial => "missed{@seed_of(trial)}") else "met"
 }
 
-fn SearchReport.recommendation(self, best: Series) -> List<List<Text>> {
-  cost_ns = best.cost_ns()
+fn SearchReport.recommendation(self, best: Best) -> List<List<Text>> {
+  summary = best.summary
+  saved = @saving(summary.cost_ns)
   var lines: List<List<Text>> = [
-    ["recommended", flags_of(best.policy())],
-    ["cost", "{cost_ns.with_commas()} ns, which saves {@saving(cost_ns)} of a plain queue's"],
+    ["recommended", flags_of(summary.policy)],
+    ["cost", "{summary.cost_ns.with_commas()} ns, which saves {saved} of a plain queue's"],
   ]
-  for kind, target in @search.targets {
-    lines.push(["waiting", @waiting(kind, target.measure(best.trials))])
-  }
-
+  for kind, wait_ns in summary.waits_ns { lines.push(["waiting", @waiting(kind, wait_ns)]) }
   if @adds_longest_wait() {
-    lines.push(["longest", "{best.longest_wait_ns().with_commas()} ns"])
+    lines.push(["longest", "{summary.longest_ns.with_commas()} ns"])
   }
 
-  (first_touches, touches) = (best.first_touch_count(), best.touch_count())
-  if first_touches * 10 > touches {
-    share = "{first_touches.with_commas()} of {touches.with_commas()}"
-    lines.push(["warning", "{share} reads and writes were free first touches; try more turns"])
-  }
-
+  if best.series.has_cold_caches() { lines.push(["warning", cold_cache_warning(best.series)]) }
   lines
+}
+
+fn cold_cache_warning(series: Series) -> Text {
+  share = "{series.first_touch_count().with_commas()} of {series.touch_count().with_commas()}"
+  "{share} reads and writes were free first touches; try more turns"
 }
 
 fn SearchReport.closest_miss(self) -> List<List<Text>> {

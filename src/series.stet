@@ -76,6 +76,13 @@ pub fn Series.first_touch_count(self) -> Int {
   @trials.sum(one => one.journal.caches.first_touch_count())
 }
 
+const max_first_touch_percent = 10
+
+// Whether so many reads and writes were free first touches that the costs look too good.
+pub fn Series.has_cold_caches(self) -> Bool {
+  @first_touch_count() * 100 > @touch_count() * max_first_touch_percent
+}
+
 // Returns an item for each level.
 pub fn Series.moves(self) -> List<Int> {
   claim result.size == @trials[0].journal.caches.hierarchy.spans.size

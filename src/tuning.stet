@@ -101,15 +101,18 @@ pub data Summary {
   first_miss: Size?,  // the position of the first trial in which any kind missed its target
 }
 
+// The setting that's recommended, with the records that its summary was made from.
+pub data Best { summary: Summary, series: Series }
+
 // The settings so far. Only the best keeps its records, so memory doesn't grow with the search.
 pub type Search {
   pub readonly targets: List<Target>,
   pub readonly summaries: List<Summary> = [],
-  pub readonly best: Series? = none,
+  pub readonly best: Best? = none,
 }
   // The recommended setting met every kind's target in each trial, going by its recorded turns.
-  claim if @best is some(series) {
-    every one in series.trials {
+  claim if @best is some(best) {
+    every one in best.series.trials {
       every target in @targets {
         own = one.journal.turns.filter(turn => target.cores.has(turn.request.core))
         on_time = own.count(turn => turn.began_ns - turn.request.asked_ns <= target.wait_ns)
@@ -119,9 +122,9 @@ pub type Search {
   }
 
   // So it did in all of them together, which is the figure that's shown for it.
-  claim if @best is some(series) {
+  claim if @best is some(best) {
     every target in @targets {
-      own = turns_of(series.trials).filter(turn => target.cores.has(turn.request.core))
+      own = turns_of(best.series.trials).filter(turn => target.cores.has(turn.request.core))
       on_time = own.count(turn => turn.began_ns - turn.request.asked_ns <= target.wait_ns)
       own.size > 0 and on_time * 100_000 >= own.size * target.percentile.units
     }
@@ -133,10 +136,13 @@ pub type Search {
       == are_within(summary.worst.map(reading => reading.wait_ns), @targets)
   }
 
+  // The cost that's shown for the recommended setting is that of its records.
+  claim if @best is some(best) { best.summary.cost_ns == best.series.cost_ns() }
+
   // There's a recommendation if any setting met the target, and none that did cost less.
   claim every summary in @summaries {
     if summary.first_miss is none {
-      @best is some(series) and series.cost_ns() <= summary.cost_ns
+      @best is some(best) and best.series.cost_ns() <= summary.cost_ns
     }
   }
 
@@ -174,17 +180,20 @@ pub fn Search.add(edit self, take series: Series) {
       not @targets.all(target => target.allows(one.journal.turns))
     })
 
-  claim identical(@best, old @best) or identical(@best, some(old series))
+  claim identical(@best, old @best)
+    or (@best is some(best)
+      and identical(best.series, old series)
+      and best.summary == @summaries.last())
 
   summary = summarize(series, @targets)
-  is_cheaper = if @best is some(best) { summary.cost_ns < best.cost_ns() } else { true }
+  is_cheaper = if @best is some(best) { summary.cost_ns < best.summary.cost_ns } else { true }
 
   if summary.first_miss is none and is_cheaper {
     prove every target in @targets { target.allows(turns_of(series.trials)) } by {
       pooling_keeps_target(target, series.trials)
     }
 
-    @best = series
+    @best = Best { summary, series }
   }
 
   @summaries.push(summary)

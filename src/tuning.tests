@@ -10,7 +10,7 @@ fn recommended(wait_ns: Size, percentile: Percentile) -> Count? {
   search.add(series_of(3, [[(0, 20), (3, 20)]]))
   search.add(series_of(4, [[(3, 15), (0, 20)]]))
   expect search.summaries.map(summary => summary.cost_ns) == [200, 20, 60, 60]
-  (try search.best).policy().limits[0]
+  (try search.best).series.policy().limits[0]
 }
 
 test recommended {
@@ -91,7 +91,7 @@ test "other kinds' short waits don't hide one that's starved or shut out" {
   ])
 
   expect search.summaries.map(summary => summary.first_miss is none) == [false, false, true]
-  expect search.best is some(best) and best.policy().limits == [3]
+  expect search.best is some(best) and best.series.policy().limits == [3]
 }
 
 fn closest_of(first: List<(Int, Int)>, second: List<(Int, Int)>) -> Count {
