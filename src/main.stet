@@ -6,10 +6,10 @@ import ./description { Description, SeedCount }
 import ./options { Command, Counts, Run, Stress, Tune, default_rotate }
 import ./policy { Policy }
 import ./report
+import ./search { Search }
 import ./search_report { SearchReport }
 import ./series { Series }
 import ./stress
-import ./tuning { Search }
 import ./wait_list { Count, Sidelining }
 
 const exit_target_missed = 1

@@ -1,7 +1,7 @@
 // The command line.
 import cli
 import ./description { SeedCount, Turns }
-import ./tuning { Grid }
+import ./grid { Grid }
 import ./wait_list { Count }
 import ./waits { Percentile }
 

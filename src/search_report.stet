@@ -2,8 +2,8 @@
 import unicode
 import ./description { Description, SeedCount }
 import ./report { flags_of, table_of, wait_cell }
+import ./search { Best, Search, Summary }
 import ./series { Series }
-import ./tuning { Best, Search, Summary }
 import ./waits { whole }
 
 // The search's first setting is the plain queue.
