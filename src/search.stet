@@ -132,6 +132,7 @@ fn greatest_excess_ns(summary: Summary, targets: [Target]) -> Int {
 }
 
 fn summarize(series: Series, targets: [Target]) -> Summary {
+  readings = targets.map(target => target.readings_of(series))
   Summary {
     policy: series.policy(),
     moves: series.moves(),
@@ -140,7 +141,36 @@ fn summarize(series: Series, targets: [Target]) -> Summary {
     turns: series.tallies().map(tally => tally.turns),
     waits_ns: targets.map(target => target.measure(series.trials)),
     longest_ns: series.longest_wait_ns(),
-    worst: targets.map(target => target.worst_of(series)),
-    first_miss: series.trials.find_where(one => not targets.all(target => target.is_met_by(one))),
+    worst: List.filled_by(targets.size, kind => targets[kind].worst_of(readings[kind])),
+    first_miss: first_miss(series, targets, readings),
   }
+}
+
+// `readings` has each target's readings of the series.
+fn first_miss(series: Series, targets: [Target], readings: [List<Reading>]) -> Size? {
+  proved require readings.size == targets.size
+  proved require every own in readings { own.size == series.trials.size }
+  proved require every kind, target in targets {
+    every trial, one in series.trials {
+      target.is_met_by(readings[kind][trial].wait_ns) == target.allows(one.journal.turns)
+    }
+  }
+
+  claim result == series.trials.find_where(one => {
+    not targets.all(target => target.allows(one.journal.turns))
+  })
+
+  for trial in 0..series.trials.size {
+    invariant every one in series.trials[..trial] {
+      targets.all(target => target.allows(one.journal.turns))
+    }
+
+    for kind, target in targets {
+      invariant every met in targets[..kind] { met.allows(series.trials[trial].journal.turns) }
+
+      if not target.is_met_by(readings[kind][trial].wait_ns) { return trial }
+    }
+  }
+
+  none
 }

@@ -23,17 +23,24 @@ test recommended {
   5, 50.001 => none
 }
 
+// The program sorts the waits to judge them, so this counts them.
+fn are_enough_within(waits: [Int], wait_ns: Int, percentile: Percentile) -> Bool {
+  waits.count(wait => wait <= wait_ns) * 100_000 >= waits.size * percentile.units
+}
+
 test "the wait that's shown agrees with the verdict" (
   first: u8,
   rest: List<u8>,
   wait_ns: u8,
   percentile: Percentile,
 ) {
-  series = series_of(1, [([first] + rest).map(wait => (0, Int(wait)))])
+  waits = ([first] + rest).map(wait => Int(wait))
+  series = series_of(1, [waits.map(wait => (0, wait))])
   summary = summarize(series, [Target { cores: [0], wait_ns, percentile }])
   shown_ns = summary.waits_ns[0] else panic("core 0 had a turn")
   expect (summary.first_miss is none) == (shown_ns <= wait_ns)
-  expect Target { cores: [0], wait_ns: shown_ns, percentile }.is_met_by(series.trials[0])
+  expect (summary.first_miss is none) == are_enough_within(waits, wait_ns, percentile)
+  expect are_enough_within(waits, shown_ns, percentile)
 }
 
 // Half of the waits on cores 0 and 1 have to be within 100 ns, and half of core 6's within 10.
@@ -71,7 +78,8 @@ test closest_of {
 test "a target goes by each trial's turns, even if all of them together would meet it" {
   series = series_of(1, [[(0, 10), (0, 5), (0, 7)], [(0, 50)], [(6, 1)], [(6, 1)]])
   target = Target { cores: [0], wait_ns: 10, percentile: 75 }
-  expect series.trials.map(one => target.is_met_by(one)) == [true, false, false, false]
+  expect target.readings_of(series).map(reading => target.is_met_by(reading.wait_ns))
+    == [true, false, false, false]
   expect Target { ..target, percentile: 75.001 }.measure(series.trials) == 50
 
   summary = summarize(series, [target])

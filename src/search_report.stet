@@ -113,7 +113,7 @@ fn SearchReport.wait_name(self, kind: Size) -> Text {
 fn SearchReport.waiting(self, kind: Size, measured_ns: Int?) -> Text {
   wait_ns = measured_ns else return "{@description.kinds[kind].name} had no turn"
   target = @search.targets[kind]
-  side = if wait_ns <= target.wait_ns { "within" } else { "over" }
+  side = if target.is_met_by(wait_ns) { "within" } else { "over" }
   "{@wait_name(kind)} {wait_ns.with_commas()} ns, {side} {target.wait_ns.with_commas()}"
 }
 

@@ -27,19 +27,6 @@ pub proof fn pooling_keeps_target(target: Target, trials: [Trial]) {
   if earlier.size > 0 { pooling_keeps_target(target, earlier) }
 }
 
-pub fn Target.is_met_by(self, trial: Trial) -> Bool {
-  claim result == @allows(trial.journal.turns)
-
-  turns = trial.journal.turns
-  taken = turns.count(turn => @cores.has(turn.request.core))
-  on_time = turns.count(turn => @cores.has(turn.request.core) and turn.wait_ns() <= @wait_ns)
-
-  spec own = turns.filter(turn => @cores.has(turn.request.core))
-  prove taken == own.size
-  prove own.count(turn => turn.began_ns - turn.request.asked_ns > @wait_ns) == taken - on_time
-  taken > 0 and on_time * whole.units >= taken * @percentile.units
-}
-
 // Returns the wait at the target's percentile in these trials together, which is what a report
 // shows, or none if the kind had no turn.
 pub fn Target.measure(self, trials: [Trial]) -> Int? {
@@ -60,10 +47,14 @@ pub fn Target.measure(self, trials: [Trial]) -> Int? {
 // A target's measure of one trial, which is known by its position in the series.
 pub data Reading { trial: Size, wait_ns: Int? }
 
-// Returns the first trial in which the kind did worst.
-pub fn Target.worst_of(self, series: Series) -> Reading {
-  claim (result.wait_ns is some(wait) and wait <= @wait_ns)
-    == every one in series.trials { @allows(one.journal.turns) }
+// Measures each trial by itself. Every verdict on a trial comes from these readings.
+pub fn Target.readings_of(self, series: Series) -> List<Reading> {
+  claim result.size == series.trials.size
+  claim every trial, reading in result {
+    reading.trial == trial
+      and (reading.wait_ns is some(wait) and wait <= @wait_ns)
+        == @allows(series.trials[trial].journal.turns)
+  }
 
   readings = List.filled_by(series.trials.size, trial => {
     Reading { trial, wait_ns: @measure(series.trials[trial..trial + 1]) }
@@ -75,6 +66,18 @@ pub fn Target.worst_of(self, series: Series) -> Reading {
   } by {
     prove turns_of(series.trials[trial..trial + 1]) == series.trials[trial].journal.turns
   }
+
+  readings
+}
+
+pub fn Target.is_met_by(self, measured_ns: Int?) -> Bool {
+  measured_ns is some(wait) and wait <= @wait_ns
+}
+
+// Returns the first reading in which the kind did worst.
+pub fn Target.worst_of(self, readings: [Reading]) -> Reading {
+  claim (result.wait_ns is some(wait) and wait <= @wait_ns)
+    == every reading in readings { reading.wait_ns is some(wait) and wait <= @wait_ns }
 
   readings.max_by(reading => @excess_ns(reading)) else panic("a series has a trial")
 }
