@@ -20,15 +20,16 @@ pub fn Grid.policies(self, group_levels: Size) -> List<Policy> {
   choices.flat_map(limits => sidelinings.map(sidelining => Policy { limits, sidelining }))
 }
 
-// A machine with more levels of groups than this has too many combinations of limits to try.
-const max_fully_searched_levels = 3
+// A machine with more levels than this, counting the cores, has too many combinations of limits to
+// try.
+const max_fully_searched_levels = 4
 
 // A group goes on past its limit while nobody outside it waits, so an inner limit above an outer
 // one can be the cheapest. Those are only left out to save time.
-fn limits_to_try(values: [Count], level_count: Size) -> List<List<Count>> {
-  tries_all = level_count <= max_fully_searched_levels
+fn limits_to_try(values: [Count], group_levels: Size) -> List<List<Count>> {
+  tries_all = group_levels + 1 <= max_fully_searched_levels
   var choices: List<List<Count>> = [[]]
-  for _ in 0..level_count {
+  for _ in 0..group_levels {
     choices = choices.flat_map(outer => {
       values
         .filter(limit => tries_all or outer.all(above => limit <= above))

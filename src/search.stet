@@ -119,16 +119,12 @@ pub fn Search.add(edit self, take series: Series) {
 // Returns the first setting whose greatest excess over a kind's target, in any trial, is least.
 pub fn Search.closest(self) -> read Summary {
   @summaries.min_by(summary => greatest_excess_ns(summary, @targets))
-    else panic("a search has a trial")
+    else panic("a search has a setting")
 }
 
 fn greatest_excess_ns(summary: Summary, targets: [Target]) -> Int {
-  var greatest = 0
-  for index, target in targets {
-    greatest = max(greatest, target.excess_ns(summary.worst[index]))
-  }
-
-  greatest
+  excesses_ns = List.filled_by(targets.size, kind => targets[kind].excess_ns(summary.worst[kind]))
+  excesses_ns.max() else panic("a workload has a kind")
 }
 
 fn summarize(series: Series, targets: [Target]) -> Summary {
