@@ -1,26 +1,15 @@
 // These tests run the real main on a simulated host.
 import server/scenarios { CommandResult, read_file, run_command }
-
-const small: [u8] = embed "../examples/small.json"
-const two_sockets: [u8] = embed "../examples/two-sockets.json"
-const with_kinds: [u8] = embed "../examples/kinds.json"
-
-// Two threads that never pause, so they alternate, and every turn but the first moves three lines.
-const duet = """
-  \{
-    "machine": [
-      \{ "name": "socket", "count": 2, "transfer_ns": 100 },
-      \{ "name": "core", "count": 1, "transfer_ns": 10 }
-    ],
-    "workload": \{ "turns": 5, "hold_ns": 50, "think_ns": 0, "data": [\{ "lines": 3, "touched": 3 }] }
-  }
-  """
+import ./sample {
+  Access, Kind, Level, Region, Workload, describe, sockets, flat, all_of, three_of_eight, duet,
+  six_turns, small, small_file, two_sockets, with_kinds,
+}
 
 fn with_tool(scene: fn()) {
   scenarios.run(
     main,
     autostart: false,
-    files: [("small.json", small), ("empty.json", `{}`), ("duet.json", duet)],
+    files: [("small.json", small_file), ("empty.json", `{}`)],
     scene,
   )
 }
@@ -31,6 +20,7 @@ fn refused(message: Str) -> CommandResult {
 
 test "run reports the transfers and the waits" with scenarios {
   with_tool(() => {
+    describe(sockets(1), duet)
     stdout = """
       setting   --limits 8 --active 1 --rotate 16
       threads   2
@@ -45,28 +35,30 @@ test "run reports the transfers and the waits" with scenarios {
 
       """
 
-    expect run_command("run duet.json --limits 8 --active 1") == CommandResult { stdout }
+    expect run_command("run d.json --limits 8 --active 1") == CommandResult { stdout }
   })
 }
 
 test "a trace has a row for each turn, and never replaces the description" with scenarios {
   with_tool(() => {
-    expect run_command("run duet.json --trace order.csv").exit_code == 0
+    describe(sockets(1), duet)
+    expect run_command("run d.json --trace order.csv").exit_code == 0
     saved = read_file("order.csv") else panic("the trace was saved")
     rows = saved.lines()
     expect rows.size == 6
       and rows[0] == "core,asked_ns,queued_ns,began_ns,timeouts,transfer_ns,lines"
     expect rows[3][1..].starts_with(",50,50,400,0,300,")
 
-    expect run_command("run duet.json --trace ./duet.json")
+    expect run_command("run d.json --trace ./d.json")
       == refused("--trace would overwrite the description")
-    expect run_command("run duet.json --trace nowhere/order.csv").exit_code == 3
+    expect run_command("run d.json --trace nowhere/order.csv").exit_code == 3
   })
 }
 
 test "tune recommends the simplest of the cheapest settings, or says that none will do"
     with scenarios {
   with_tool(() => {
+    describe(sockets(1), duet)
     met = """
       setting      socket moves  core moves  cost ns  saved  timeouts  longest ns  target
       plain queue            12           0    1,200   0.0%         0         350     met
@@ -79,7 +71,7 @@ test "tune recommends the simplest of the cheapest settings, or says that none w
 
       """
 
-    tune = "tune duet.json --try-limits 2 --no-passive"
+    tune = "tune d.json --try-limits 2 --no-passive"
     expect run_command("{tune} --wait-ns 350") == CommandResult { stdout: met }
 
     missed = run_command("{tune} --wait-ns 349 --percentile 99.9 --trace order.csv")
@@ -97,8 +89,9 @@ test "the settings that are tried are those that the flags name" with scenarios 
     flags = "--limits 7,5 --active 3 --rotate 9"
     expect run_command("run small.json {flags}").stdout.starts_with("setting   {flags}\n")
 
+    describe(sockets(1), duet)
     grid = "--try-limits 7 --try-active 3 --try-rotate 9,5"
-    rows = run_command("tune duet.json --wait-ns 350 {grid}").stdout
+    rows = run_command("tune d.json --wait-ns 350 {grid}").stdout
     expect rows.lines()[1..8].map(row => row.cut_text("  ").0) == [
       "plain queue",
       "--active 3 --rotate 5",
@@ -111,20 +104,6 @@ test "the settings that are tried are those that the flags name" with scenarios 
   })
 }
 
-// Threads that never pause and have no data, so that each turn takes 100 ns.
-fn write_crowd(cores: Int, turns: Int, patience_ns: Int) {
-  source = """
-    \{
-      "machine": [\{ "name": "core", "count": {cores}, "transfer_ns": 10 }],
-      "workload": \{
-        "turns": {turns}, "hold_ns": 100, "think_ns": 0, "patience_ns": {patience_ns}, "data": []
-      }
-    }
-    """
-
-  scenarios.write_file("crowd.json", source)
-}
-
 const no_moves = """
   moved to another  lines  ns each  cost ns
   core                  0       10        0
@@ -134,7 +113,7 @@ const no_moves = """
 test "a waiter that's chosen as its patience runs out has no timeout" with scenarios {
   (patience_ns, timeouts) = each((100, 0), (99, 999), (50, 999))
   with_tool(() => {
-    write_crowd(cores: 2, turns: 1000, patience_ns)
+    describe(flat(2), Workload { turns: 1000, patience_ns, data: [] })
     stdout = """
       setting   plain queue
       threads   2
@@ -146,14 +125,14 @@ test "a waiter that's chosen as its patience runs out has no timeout" with scena
 
       """
 
-    expect run_command("run crowd.json") == CommandResult { stdout }
+    expect run_command("run d.json") == CommandResult { stdout }
   })
 }
 
 test "the waiters that aren't chosen as their patience runs out all time out" with scenarios {
   flags = each("", "--active 1 --rotate 2")
   with_tool(() => {
-    write_crowd(cores: 20, turns: 20, patience_ns: 100)
+    describe(flat(20), Workload { turns: 20, patience_ns: 100, data: [] })
     stdout = """
       setting   {if flags.is_empty() { "plain queue" } else { flags }}
       threads   20
@@ -165,15 +144,13 @@ test "the waiters that aren't chosen as their patience runs out all time out" wi
 
       """
 
-    expect run_command("run crowd.json {flags}") == CommandResult { stdout }
+    expect run_command("run d.json {flags}") == CommandResult { stdout }
   })
 }
 
 test "run and tune both let a handoff win a tie that the transfers bring about" with scenarios {
   with_tool(() => {
-    source =
-      duet.replace(`"turns": 5, "hold_ns": 50`, `"turns": 1000, "hold_ns": 100, "patience_ns": 200`)
-    scenarios.write_file("tied.json", source.replace(`3, "touched": 3`, `1, "touched": 1`))
+    describe(sockets(1), Workload { turns: 1000, patience_ns: 200, data: [all_of(1)] })
     ran = """
       setting   --limits 4
       threads   2
@@ -188,7 +165,7 @@ test "run and tune both let a handoff win a tie that the transfers bring about" 
 
       """
 
-    expect run_command("run tied.json --limits 4") == CommandResult { stdout: ran }
+    expect run_command("run d.json --limits 4") == CommandResult { stdout: ran }
 
     tuned = """
       setting      socket moves  core moves  cost ns  saved  timeouts  longest ns  target
@@ -202,7 +179,7 @@ test "run and tune both let a handoff win a tie that the transfers bring about" 
 
       """
 
-    expect run_command("tune tied.json --wait-ns 200 --try-limits 1,4 --no-passive")
+    expect run_command("tune d.json --wait-ns 200 --try-limits 1,4 --no-passive")
       == CommandResult { stdout: tuned }
   })
 }
@@ -217,8 +194,10 @@ test "stress gives each thread its turns" with scenarios {
 
 test "stress runs threads on only the kinds' cores" with scenarios {
   with_tool(() => {
-    scenarios.write_file("kinds.json", with_kinds.replace("1, 2, 3, 5, 6", "2"))
-    result = run_command("stress kinds.json --limits 2 --turns 5")
+    var workload = with_kinds.workload
+    workload.kind("lookup").cores = [2]
+    describe(with_kinds.machine, workload)
+    result = run_command("stress d.json --limits 2 --turns 5")
     expect result.exit_code == 0
     expect result.stdout.starts_with("threads      4\nturns        20\n")
   })
@@ -226,7 +205,7 @@ test "stress runs threads on only the kinds' cores" with scenarios {
 
 test "stress says when it tried no timeout" with scenarios {
   with_tool(() => {
-    scenarios.write_file("alone.json", small.replace("0, 1, 2, 3, 6, 9", "7"))
+    describe(small.machine, Workload { ..small.workload, cores: [7] })
     stdout = """
       threads      1
       turns        5
@@ -237,7 +216,7 @@ test "stress says when it tried no timeout" with scenarios {
 
       """
 
-    expect run_command("stress alone.json --turns 5") == CommandResult { stdout }
+    expect run_command("stress d.json --turns 5") == CommandResult { stdout }
   })
 }
 
@@ -264,41 +243,29 @@ test "bad input is refused with its reason" with scenarios {
   })
 }
 
-// Two sockets of `width` cores, whose threads never pause and usually hold the lock for 100 ns.
-// `regions` has the size of each, and a turn usually writes all of it.
-fn write_kinds(
-  turns: Int,
-  regions: [Int],
-  kinds: [Str],
-  transfer_ns: (Int, Int) = (100, 10),
-  width: Int = 2,
-) {
-  data = regions.map(lines => "\{ \"lines\": {lines}, \"touched\": {lines} }")
-  source = """
-    \{
-      "machine": [
-        \{ "name": "socket", "count": 2, "transfer_ns": {transfer_ns.0} },
-        \{ "name": "core", "count": {width}, "transfer_ns": {transfer_ns.1} }
-      ],
-      "workload": \{
-        "turns": {turns}, "hold_ns": 100, "think_ns": 0,
-        "data": [{data.join(", ")}], "kinds": [{kinds.join(", ")}]
-      }
-    }
-    """
-
-  scenarios.write_file("kinds.json", source)
+const writer_and_reader = Workload {
+  turns: 10,
+  data: [all_of(1), all_of(2)],
+  kinds: [
+    Kind {
+      name: "writer",
+      cores: [0],
+      hold_ns: 300,
+      data: [Access { write: 1 }, Access { read: 2 }],
+    },
+    Kind {
+      name: "reader",
+      cores: [2],
+      patience_ns: 200,
+      data: [Access { read: 1 }, Access { read: 2 }],
+    },
+  ],
 }
-
-const writer_and_reader: List<Str> = [
-  `{"name": "writer", "cores": [0], "hold_ns": 300, "data": [{"write": 1}, {"read": 2}]}`,
-  `{"name": "reader", "cores": [2], "patience_ns": 200, "data": [{"read": 1}, {"read": 2}]}`,
-]
 
 test "with kinds, a trace has the lines written, the lines read and the kind" with scenarios {
   with_tool(() => {
-    write_kinds(turns: 3, regions: [1, 2], kinds: writer_and_reader)
-    expect run_command("run kinds.json --trace order.csv").exit_code == 0
+    describe(sockets(2), Workload { ..writer_and_reader, turns: 3 })
+    expect run_command("run d.json --trace order.csv").exit_code == 0
     expect read_file("order.csv") == """
       core,asked_ns,queued_ns,began_ns,timeouts,transfer_ns,lines,reads,kind
       2,0,0,0,0,0,,0 2 1,reader
@@ -311,18 +278,28 @@ test "with kinds, a trace has the lines written, the lines read and the kind" wi
 
 test "kinds that share a core or overrun a region are bad input" with scenarios {
   with_tool(() => {
-    write_kinds(10, [1], [`{"name": "a", "cores": [0, 3]}`, `{"name": "b", "cores": [3]}`])
-    expect run_command("run kinds.json") == refused("kinds.json: the workload lists core 3 twice")
+    describe(sockets(2), Workload {
+      turns: 10,
+      data: [all_of(1)],
+      kinds: [Kind { name: "a", cores: [0, 3] }, Kind { name: "b", cores: [3] }],
+    })
 
-    write_kinds(10, [4], [`{"name": "a", "cores": [0], "data": [{"read": 3, "write": 2}]}`])
-    expect run_command("run kinds.json")
-      == refused("kinds.json: kind a touches more lines than data[0] has")
+    expect run_command("run d.json") == refused("d.json: the workload lists core 3 twice")
+
+    describe(sockets(2), Workload {
+      turns: 10,
+      data: [all_of(4)],
+      kinds: [Kind { name: "a", cores: [0], data: [Access { read: 3, write: 2 }] }],
+    })
+
+    expect run_command("run d.json")
+      == refused("d.json: kind a touches more lines than data[0] has")
   })
 }
 
 test "run reports each kind's turns, timeouts, cost and waits" with scenarios {
   with_tool(() => {
-    write_kinds(turns: 10, regions: [1, 2], kinds: writer_and_reader)
+    describe(sockets(2), writer_and_reader)
     stdout = """
       setting   plain queue
       threads   2
@@ -341,19 +318,22 @@ test "run reports each kind's turns, timeouts, cost and waits" with scenarios {
 
       """
 
-    expect run_command("run kinds.json") == CommandResult { stdout }
+    expect run_command("run d.json") == CommandResult { stdout }
   })
 }
 
 test "nearest and farthest go by the hierarchy, even if a far move is cheaper" with scenarios {
   with_tool(() => {
-    kinds = [
-      `{"name": "writer", "cores": [1]}`,
-      `{"name": "near", "cores": [0], "data": [{"read": 1}, {}]}`,
-      `{"name": "far", "cores": [2], "data": [{"read": 1}, {}]}`,
-    ]
+    describe(sockets(2, socket_ns: 10, core_ns: 100), Workload {
+      turns: 9,
+      data: [all_of(1), all_of(1)],
+      kinds: [
+        Kind { name: "writer", cores: [1] },
+        Kind { name: "near", cores: [0], data: [Access { read: 1 }, Access {}] },
+        Kind { name: "far", cores: [2], data: [Access { read: 1 }, Access {}] },
+      ],
+    })
 
-    write_kinds(turns: 9, regions: [1, 1], kinds, transfer_ns: (10, 100))
     stdout = """
       setting   plain queue
       threads   3
@@ -373,18 +353,21 @@ test "nearest and farthest go by the hierarchy, even if a far move is cheaper" w
 
       """
 
-    expect run_command("run kinds.json") == CommandResult { stdout }
+    expect run_command("run d.json") == CommandResult { stdout }
   })
 }
 
 test "run shows no waits for a kind that had no turn" with scenarios {
   with_tool(() => {
-    kinds = [
-      `{"name": "lookup", "cores": [0, 1, 2, 4, 5], "data": [{"read": 2}]}`,
-      `{"name": "late", "cores": [3]}`,
-    ]
+    describe(sockets(3, socket_ns: 10, core_ns: 100), Workload {
+      turns: 5,
+      data: [all_of(2)],
+      kinds: [
+        Kind { name: "lookup", cores: [0, 1, 2, 4, 5], data: [Access { read: 2 }] },
+        Kind { name: "late", cores: [3] },
+      ],
+    })
 
-    write_kinds(turns: 5, regions: [2], kinds, transfer_ns: (10, 100), width: 3)
     stdout = """
       setting   plain queue
       threads   6
@@ -403,14 +386,20 @@ test "run shows no waits for a kind that had no turn" with scenarios {
 
       """
 
-    expect run_command("run kinds.json") == CommandResult { stdout }
+    expect run_command("run d.json") == CommandResult { stdout }
   })
 }
 
-const batch_and_net: List<Str> = [
-  `{"name": "batch", "cores": [0, 1]}`,
-  `{"name": "net", "cores": [2], "wait_ns": 530}`,
-]
+fn batch_and_net(net_wait_ns: Int) -> Workload {
+  Workload {
+    turns: 20,
+    data: [all_of(1)],
+    kinds: [
+      Kind { name: "batch", cores: [0, 1] },
+      Kind { name: "net", cores: [2], wait_ns: net_wait_ns },
+    ],
+  }
+}
 
 fn no_setting_met(stdout: Str) -> CommandResult {
   CommandResult { exit_code: 1, stdout, stderr: "nearby: no setting met the target\n" }
@@ -418,7 +407,7 @@ fn no_setting_met(stdout: Str) -> CommandResult {
 
 test "tune recommends the cheapest setting that meets every kind's target" with scenarios {
   with_tool(() => {
-    write_kinds(turns: 20, regions: [1], kinds: batch_and_net)
+    describe(sockets(2), batch_and_net(net_wait_ns: 530))
     stdout = """
       setting      socket moves  core moves  cost ns  saved  timeouts  batch turns  net turns  batch p75 ns  net p75 ns  longest ns  target
       plain queue            13           6    1,360   0.0%         0           13          7           400         310         400     met
@@ -435,13 +424,13 @@ test "tune recommends the cheapest setting that meets every kind's target" with 
       """
 
     flags = "--wait-ns 400 --percentile 75 --try-limits 2,4,8 --no-passive"
-    expect run_command("tune kinds.json {flags}") == CommandResult { stdout }
+    expect run_command("tune d.json {flags}") == CommandResult { stdout }
   })
 }
 
 test "the closest setting has the least excess over any kind's target" with scenarios {
   with_tool(() => {
-    write_kinds(turns: 20, regions: [1], kinds: [batch_and_net.join(", ").replace("530", "450")])
+    describe(sockets(2), batch_and_net(net_wait_ns: 450))
     stdout = """
       setting      socket moves  core moves  cost ns  saved  timeouts  batch turns  net turns  batch p50 ns  net p50 ns  longest ns  target
       plain queue            13           6    1,360   0.0%         0           13          7           310         310         400  missed
@@ -456,14 +445,18 @@ test "the closest setting has the least excess over any kind's target" with scen
       """
 
     flags = "--wait-ns 200 --percentile 50 --try-limits 2,4,8 --no-passive"
-    expect run_command("tune kinds.json {flags}") == no_setting_met(stdout)
+    expect run_command("tune d.json {flags}") == no_setting_met(stdout)
   })
 }
 
 test "a kind that had no turn misses its target" with scenarios {
   with_tool(() => {
-    kinds = [`{"name": "early", "cores": [1, 2]}`, `{"name": "late", "cores": [0]}`]
-    write_kinds(turns: 2, regions: [1], kinds)
+    describe(sockets(2), Workload {
+      turns: 2,
+      data: [all_of(1)],
+      kinds: [Kind { name: "early", cores: [1, 2] }, Kind { name: "late", cores: [0] }],
+    })
+
     stdout = """
       setting      socket moves  core moves  cost ns  saved  timeouts  early turns  late turns  early longest ns  late longest ns  target
       plain queue             1           0      100   0.0%         0            2           0               100                -  missed
@@ -476,30 +469,13 @@ test "a kind that had no turn misses its target" with scenarios {
       """
 
     flags = "--wait-ns 1000 --try-limits 4 --no-passive"
-    expect run_command("tune kinds.json {flags}") == no_setting_met(stdout)
+    expect run_command("tune d.json {flags}") == no_setting_met(stdout)
   })
 }
 
-// Two sockets of `width` cores, and a workload with these fields.
-fn write_sockets(width: Int, fields: [Str]) {
-  source = """
-    \{
-      "machine": [
-        \{ "name": "socket", "count": 2, "transfer_ns": 100 },
-        \{ "name": "core", "count": {width}, "transfer_ns": 10 }
-      ],
-      "workload": \{ "hold_ns": 100, {fields.join(", ")} }
-    }
-    """
-
-  scenarios.write_file("d.json", source)
-}
-
-const one_busy_line = `"think_ns": 0, "data": [{"lines": 1, "touched": 1}]`
-
 test "run takes several seeds' trials together" with scenarios {
   with_tool(() => {
-    write_sockets(2, [`"turns": 6`, one_busy_line])
+    describe(sockets(2), six_turns)
     stdout = """
       seeds 1 to 3, taken together
 
@@ -522,11 +498,16 @@ test "run takes several seeds' trials together" with scenarios {
 
 test "run takes each kind's turns together too, and counts its threads once" with scenarios {
   with_tool(() => {
-    write_sockets(2, [
-      `"turns": 12, "think_ns": 50, "seed": -1, "data": [{"lines": 4, "touched": 2}]`,
-      `"kinds": [{"name": "update", "cores": [0, 2], "hold_ns": 200}`,
-      `{"name": "lookup", "cores": [1, 3], "patience_ns": 400, "data": [{"read": 3}]}]`,
-    ])
+    describe(sockets(2), Workload {
+      turns: 12,
+      think_ns: 50,
+      seed: -1,
+      data: [Region { lines: 4, touched: 2 }],
+      kinds: [
+        Kind { name: "update", cores: [0, 2], hold_ns: 200 },
+        Kind { name: "lookup", cores: [1, 3], patience_ns: 400, data: [Access { read: 3 }] },
+      ],
+    })
 
     stdout = """
       seeds -1 to 0, taken together
@@ -557,7 +538,7 @@ const commands_with_seeds: List<Str> = ["run d.json", "tune d.json --wait-ns 100
 test "only one seed can have a trace, and naming it changes nothing" with scenarios {
   command = each(commands_with_seeds)
   with_tool(() => {
-    write_sockets(2, [`"turns": 6`, one_busy_line])
+    describe(sockets(2), six_turns)
     expect run_command("{command} --seeds 2 --trace t.csv")
       == refused("--trace saves one trial, so it can't go with --seeds 2")
     expect read_file("t.csv") is none
@@ -571,11 +552,11 @@ test "only one seed can have a trace, and naming it changes nothing" with scenar
 test "too many seeds, or too many turns for them, are bad input" with scenarios {
   command = each(commands_with_seeds)
   with_tool(() => {
-    write_sockets(2, [`"turns": 6`, one_busy_line])
+    describe(sockets(2), six_turns)
     result = run_command("{command} --seeds {each(0, 101)}")
     expect result.exit_code == 2 and result.stdout == "" and result.stderr.contains("--seeds")
 
-    write_sockets(2, [`"turns": 50000001`, one_busy_line])
+    describe(sockets(2), Workload { ..six_turns, turns: 50_000_001 })
     expect run_command("{command} --seeds 2")
       == refused("--seeds 2: the trials have more than 100,000,000 turns in all")
   })
@@ -584,7 +565,7 @@ test "too many seeds, or too many turns for them, are bad input" with scenarios 
 test "the last seed may be the largest that a description can give" with scenarios {
   command = each(commands_with_seeds)
   with_tool(() => {
-    write_sockets(2, [`"turns": 6, "seed": 9223372036854775806`, one_busy_line])
+    describe(sockets(2), Workload { ..six_turns, seed: Int.max_value() - 1 })
     expect run_command("{command} --seeds 2").stdout.lines()[0]
       == "seeds 9223372036854775806 to 9223372036854775807, taken together"
     expect run_command("{command} --seeds 3")
@@ -601,7 +582,7 @@ test "stress doesn't take --seeds" with scenarios {
 
 test "tune drops a setting that only met the target with a lucky seed" with scenarios {
   with_tool(() => {
-    write_sockets(3, [`"turns": 40, "think_ns": 150, "data": [{"lines": 8, "touched": 3}]`])
+    describe(sockets(3), Workload { turns: 40, think_ns: 150, data: [three_of_eight] })
     one = """
       setting      socket moves  core moves  cost ns  saved  timeouts  longest ns  target
       plain queue            68          37    7,170   0.0%         0       1,665     met
@@ -630,12 +611,12 @@ test "tune drops a setting that only met the target with a lucky seed" with scen
 
       """
 
-    tune = "tune d.json --wait-ns 2350 --try-limits 2,4,8 --no-passive"
-    expect run_command("{tune} --seeds 1") == CommandResult { stdout: one }
-    expect run_command("{tune} --seeds 4") == CommandResult { stdout: four }
+    tune = "tune d.json --try-limits 2,4,8 --no-passive"
+    expect run_command("{tune} --wait-ns 2350 --seeds 1") == CommandResult { stdout: one }
+    expect run_command("{tune} --wait-ns 2350 --seeds 4") == CommandResult { stdout: four }
 
     // The first seed alone would meet this target.
-    missed = run_command("{tune.replace("2350", "1700")} --seeds 4")
+    missed = run_command("{tune} --wait-ns 1700 --seeds 4")
     expect missed.exit_code == 1 and missed.stdout.starts_with("seeds 1 to 4, taken together\n\n")
     expect missed.stdout.ends_with(
       "closest  --limits 4\nwaiting  longest 1,945 ns, over 1,700 (seed 2)\n"
@@ -645,11 +626,16 @@ test "tune drops a setting that only met the target with a lucky seed" with scen
 
 test "tune takes each kind's percentile from all the seeds' turns" with scenarios {
   with_tool(() => {
-    write_sockets(3, [
-      `"turns": 60, "think_ns": 100, "seed": 999, "data": [{"lines": 8, "touched": 3}]`,
-      `"kinds": [{"name": "pool", "cores": [0, 1, 2, 3, 4]}`,
-      `{"name": "net", "cores": [5], "wait_ns": 2000, "data": [{"read": 2}]}]`,
-    ])
+    describe(sockets(3), Workload {
+      turns: 60,
+      think_ns: 100,
+      seed: 999,
+      data: [three_of_eight],
+      kinds: [
+        Kind { name: "pool", cores: [0, 1, 2, 3, 4] },
+        Kind { name: "net", cores: [5], wait_ns: 2000, data: [Access { read: 2 }] },
+      ],
+    })
 
     stdout = """
       seeds 999 to 1001, taken together
@@ -686,17 +672,16 @@ fn cells_of(line: Str) -> List<Text> {
   line.split_text("  ").filter(cell => not cell.is_empty()).map(cell => "{cell.trim()}")
 }
 
-// The two-socket example, with these fields in place of its `think_ns`.
-fn write_two_sockets(fields: [Str]) {
-  scenarios.write_file("d.json", two_sockets.replace(`"think_ns": 200`, fields.join(", ")))
-}
-
 test "tune shows that a setting only costs more because a kind gets more turns" with scenarios {
   with_tool(() => {
-    write_two_sockets([
-      `"think_ns": 0, "kinds": [{"name": "w", "cores": [0, 1]}`,
-      `{"name": "idle", "cores": [16, 17, 18, 19], "data": [{}, {}]}]`,
-    ])
+    describe(two_sockets.machine, Workload {
+      ..two_sockets.workload,
+      think_ns: 0,
+      kinds: [
+        Kind { name: "w", cores: [0, 1] },
+        Kind { name: "idle", cores: [16, 17, 18, 19], data: [Access {}, Access {}] },
+      ],
+    })
 
     report = run_command("tune d.json --wait-ns 100000 --try-limits 1 --no-passive").stdout
     expect column(report, "saved") == ["0.0%", "-49.3%"]
@@ -707,7 +692,7 @@ test "tune shows that a setting only costs more because a kind gets more turns" 
 
 test "tune shows the longest wait, which a percentile hides" with scenarios {
   with_tool(() => {
-    write_sockets(3, [`"turns": 1000, "think_ns": 50, "data": [{"lines": 8, "touched": 3}]`])
+    describe(sockets(3), Workload { turns: 1000, think_ns: 50, data: [three_of_eight] })
     stdout = """
       setting        socket moves  core moves  cost ns  saved  timeouts  p99 ns  longest ns  target
       plain queue           1,746       1,131  185,910   0.0%         0   1,801       1,895     met
@@ -729,7 +714,7 @@ test "tune shows the longest wait, which a percentile hides" with scenarios {
 
 test "a recommendation that starves most threads shows their wait" with scenarios {
   with_tool(() => {
-    scenarios.write_file("d.json", two_sockets)
+    describe(two_sockets.machine, two_sockets.workload)
     flags = "--wait-ns 25000 --percentile 99 --try-limits 64,10000 --no-passive"
     report = run_command("tune d.json {flags}").stdout
     expect report.contains("recommended  --limits 10000,10000\n")
@@ -741,7 +726,9 @@ test "a recommendation that starves most threads shows their wait" with scenario
 test "tune doesn't recommend a setting that one seed alone would miss with" with scenarios {
   set_time_limit(120s)
   with_tool(() => {
-    scenarios.write_file("d.json", with_kinds.replace(`"wait_ns": 10000`, `"wait_ns": 8900`))
+    var workload = with_kinds.workload
+    workload.kind("net").wait_ns = 8900
+    describe(with_kinds.machine, workload)
     flags = "--wait-ns 25000 --percentile 99 --no-passive --seeds 8"
     report = run_command("tune d.json {flags}").stdout
     expect report.contains("recommended  --limits 4\n")
@@ -751,10 +738,7 @@ test "tune doesn't recommend a setting that one seed alone would miss with" with
 
 test "a row names the first seed that missed, even if its pooled wait is within" with scenarios {
   with_tool(() => {
-    write_sockets(3, [
-      `"turns": 60, "think_ns": 150, "seed": 999, "data": [{"lines": 8, "touched": 3}]`,
-    ])
-
+    describe(sockets(3), Workload { turns: 60, think_ns: 150, seed: 999, data: [three_of_eight] })
     stdout = """
       seeds 999 to 1002, taken together
 
@@ -778,8 +762,15 @@ test "a row names the first seed that missed, even if its pooled wait is within"
 
 test "a kind has to have a turn in every trial" with scenarios {
   with_tool(() => {
-    kinds = [`{"name": "near", "cores": [0, 1]}`, `{"name": "far", "cores": [2], "think_ns": 3000}`]
-    write_kinds(turns: 20, regions: [1], kinds)
+    describe(sockets(2), Workload {
+      turns: 20,
+      data: [all_of(1)],
+      kinds: [
+        Kind { name: "near", cores: [0, 1] },
+        Kind { name: "far", cores: [2], think_ns: 3000 },
+      ],
+    })
+
     stdout = """
       seeds 1 to 6, taken together
 
@@ -794,17 +785,22 @@ test "a kind has to have a turn in every trial" with scenarios {
       """
 
     flags = "--wait-ns 2500 --try-limits 64 --no-passive --seeds 6"
-    expect run_command("tune kinds.json {flags}") == no_setting_met(stdout)
+    expect run_command("tune d.json {flags}") == no_setting_met(stdout)
   })
 }
 
 test "the closest setting goes by single trials, and shows each kind's worst" with scenarios {
   with_tool(() => {
-    write_sockets(3, [
-      `"turns": 60, "think_ns": 600, "seed": -3, "data": [{"lines": 8, "touched": 3}]`,
-      `"kinds": [{"name": "pool", "cores": [0, 1, 2, 3, 4]}`,
-      `{"name": "net", "cores": [5], "wait_ns": 300}]`,
-    ])
+    describe(sockets(3), Workload {
+      turns: 60,
+      think_ns: 600,
+      seed: -3,
+      data: [three_of_eight],
+      kinds: [
+        Kind { name: "pool", cores: [0, 1, 2, 3, 4] },
+        Kind { name: "net", cores: [5], wait_ns: 300 },
+      ],
+    })
 
     stdout = """
       seeds -3 to -1, taken together
@@ -828,7 +824,9 @@ test "the closest setting goes by single trials, and shows each kind's worst" wi
 
 test "tune warns that a large region's caches never warmed up" with scenarios {
   with_tool(() => {
-    scenarios.write_file("d.json", two_sockets.replace(`"lines": 16`, `"lines": 1000000`))
+    var workload = two_sockets.workload
+    workload.data[1].lines = 1_000_000
+    describe(two_sockets.machine, workload)
     flags = "--wait-ns 25000 --percentile 99 --try-limits 16,64 --no-passive"
     result = run_command("tune d.json {flags}")
     expect result.exit_code == 0 and result.stdout.contains("recommended  --limits 64,16\n")
@@ -839,12 +837,15 @@ test "tune warns that a large region's caches never warmed up" with scenarios {
 
 test "the warning counts first reads and first writes, in every trial" with scenarios {
   with_tool(() => {
-    write_sockets(3, [
-      `"turns": 400, "think_ns": 150`,
-      `"data": [{"lines": 1, "touched": 1}, {"lines": 1000, "touched": 3}]`,
-      `"kinds": [{"name": "put", "cores": [0, 3]}`,
-      `{"name": "get", "cores": [1, 4], "data": [{}, {"read": 4}]}]`,
-    ])
+    describe(sockets(3), Workload {
+      turns: 400,
+      think_ns: 150,
+      data: [all_of(1), Region { lines: 1000, touched: 3 }],
+      kinds: [
+        Kind { name: "put", cores: [0, 3] },
+        Kind { name: "get", cores: [1, 4], data: [Access {}, Access { read: 4 }] },
+      ],
+    })
 
     stdout = """
       seeds 1 to 2, taken together
@@ -869,8 +870,7 @@ test "the warning counts first reads and first writes, in every trial" with scen
 
 test "there's no warning until over a tenth of the touches are first ones" with scenarios {
   with_tool(() => {
-    two_lines = `"think_ns": 0, "data": [{"lines": 2, "touched": 2}]`
-    write_sockets(3, [`"turns": 10`, two_lines])
+    describe(sockets(3), Workload { turns: 10, data: [all_of(2)] })
     stdout = """
       setting      socket moves  core moves  cost ns  saved  timeouts  longest ns  target
       plain queue             6          12      720   0.0%         0         960     met
@@ -885,7 +885,7 @@ test "there's no warning until over a tenth of the touches are first ones" with 
     tune = "tune d.json --wait-ns 5000 --try-limits 4 --no-passive"
     expect run_command(tune) == CommandResult { stdout }
 
-    write_sockets(3, [`"turns": 9`, two_lines])
+    describe(sockets(3), Workload { turns: 9, data: [all_of(2)] })
     expect run_command(tune).stdout.lines().last()
       == "warning      2 of 18 reads and writes were free first touches; try more turns"
   })
@@ -893,45 +893,44 @@ test "there's no warning until over a tenth of the touches are first ones" with 
 
 test "tune finds a cheapest setting whose inner limit is above its outer one" with scenarios {
   with_tool(() => {
-    write_two_sockets([
-      `"think_ns": 200, "kinds": [`
-        + `{"name": "w", "cores": [0, 1, 2, 3, 4, 5, 6, 7, 8, 9, 10, 11, 12, 13, 14, 15]}`,
-      `{"name": "net", "cores": [16], "think_ns": 3000, "wait_ns": 1500, "data": [{}, {}]}]`,
-    ])
+    describe(two_sockets.machine, Workload {
+      ..two_sockets.workload,
+      kinds: [
+        Kind { name: "w", cores: List.filled_by(16, core => core) },
+        Kind {
+          name: "net",
+          cores: [16],
+          think_ns: 3000,
+          wait_ns: 1500,
+          data: [Access {}, Access {}],
+        },
+      ],
+    })
 
     report = run_command("tune d.json --wait-ns 100000 --try-limits 1,64 --no-passive").stdout
     expect report.contains("recommended  --limits 1,64\ncost         1,036,528 ns")
   })
 }
 
-const deep_levels: List<Str> = [
-  `{"name": "board", "count": 2, "transfer_ns": 200}`,
-  `{"name": "socket", "count": 2, "transfer_ns": 120}`,
-  `{"name": "die", "count": 2, "transfer_ns": 60}`,
-  `{"name": "cluster", "count": 2, "transfer_ns": 40}`,
-  `{"name": "core", "count": 2, "transfer_ns": 12}`,
+const five_levels: List<Level> = [
+  Level { name: "board", count: 2, transfer_ns: 200 },
+  Level { name: "socket", count: 2, transfer_ns: 120 },
+  Level { name: "die", count: 2, transfer_ns: 60 },
+  Level { name: "cluster", count: 2, transfer_ns: 40 },
+  Level { name: "core", count: 2, transfer_ns: 12 },
 ]
-
-// A machine with these levels, and a workload with these fields, whose turns write four lines.
-fn write_levels(levels: [Str], fields: [Str]) {
-  source = """
-    \{
-      "machine": [{levels.join(", ")}],
-      "workload": \{
-        "hold_ns": 100, "think_ns": 20, "data": [\{ "lines": 4, "touched": 4 }], {fields.join(", ")}
-      }
-    }
-    """
-
-  scenarios.write_file("d.json", source)
-}
 
 test "tune tries every combination of limits on a machine of four levels" with scenarios {
   with_tool(() => {
-    write_levels(deep_levels[1..], [
-      `"turns": 300, "kinds": [{"name": "w", "cores": [0, 1, 2, 3, 4, 5, 6, 7]}`,
-      `{"name": "net", "cores": [8], "think_ns": 3000, "wait_ns": 800, "data": [{}]}]`,
-    ])
+    describe(five_levels[1..], Workload {
+      turns: 300,
+      think_ns: 20,
+      data: [all_of(4)],
+      kinds: [
+        Kind { name: "w", cores: [0, 1, 2, 3, 4, 5, 6, 7] },
+        Kind { name: "net", cores: [8], think_ns: 3000, wait_ns: 800, data: [Access {}] },
+      ],
+    })
 
     stdout = """
       setting            socket moves  die moves  cluster moves  core moves  cost ns   saved  timeouts  w turns  net turns  w longest ns  net longest ns  target
@@ -959,7 +958,7 @@ test "tune tries every combination of limits on a machine of four levels" with s
 
 test "tune tries no inner limit above an outer one on a machine of five levels" with scenarios {
   with_tool(() => {
-    write_levels(deep_levels, [`"turns": 200`])
+    describe(five_levels, Workload { turns: 200, think_ns: 20, data: [all_of(4)] })
     stdout = """
       setting               board moves  socket moves  die moves  cluster moves  core moves  cost ns   saved  timeouts  longest ns  target
       plain queue                   348           304         72             24          48  111,936    0.0%         0      20,988     met
