@@ -1,11 +1,8 @@
-// These tests run the real main on a simulated host.
-import server/scenarios { CommandResult, read_file, run_command }
-import ./sample {
-  Access, Kind, Level, Region, Workload, describe, sockets, flat, all_of, three_of_eight, duet,
-  six_turns, small, small_file, two_sockets, with_kinds,
-}
+// Runs the real main on a simulated host, for the tests in commands/.
+import server/scenarios { CommandResult }
+import ./commands/sample { small_file }
 
-fn with_tool(scene: fn()) {
+pub fn with_tool(scene: fn()) {
   scenarios.run(
     main,
     autostart: false,
@@ -14,967 +11,8 @@ fn with_tool(scene: fn()) {
   )
 }
 
-fn refused(message: Str) -> CommandResult {
+pub fn refused(message: Str) -> CommandResult {
   CommandResult { exit_code: 2, stderr: "nearby: {message}\n" }
 }
 
-test "run reports the transfers and the waits" with scenarios {
-  with_tool(() => {
-    describe(sockets(1), duet)
-    stdout = """
-      setting   --limits 8 --active 1 --rotate 16
-      threads   2
-      turns     5 in 1,450 ns
-      timeouts  0
-      wait ns   median 350, p99 350, longest 350
-
-      moved to another  lines  ns each  cost ns
-      socket               12      100    1,200
-      core                  0       10        0
-      total                12             1,200
-
-      """
-
-    expect run_command("run d.json --limits 8 --active 1") == CommandResult { stdout }
-  })
-}
-
-test "a trace has a row for each turn, and never replaces the description" with scenarios {
-  with_tool(() => {
-    describe(sockets(1), duet)
-    expect run_command("run d.json --trace order.csv").exit_code == 0
-    saved = read_file("order.csv") else panic("the trace was saved")
-    rows = saved.lines()
-    expect rows.size == 6
-      and rows[0] == "core,asked_ns,queued_ns,began_ns,timeouts,transfer_ns,lines"
-    expect rows[3][1..].starts_with(",50,50,400,0,300,")
-
-    expect run_command("run d.json --trace ./d.json")
-      == refused("--trace would overwrite the description")
-    expect run_command("run d.json --trace nowhere/order.csv").exit_code == 3
-  })
-}
-
-test "tune recommends the simplest of the cheapest settings, or says that none will do"
-    with scenarios {
-  with_tool(() => {
-    describe(sockets(1), duet)
-    met = """
-      setting      socket moves  core moves  cost ns  saved  timeouts  longest ns  target
-      plain queue            12           0    1,200   0.0%         0         350     met
-      --limits 2             12           0    1,200   0.0%         0         350     met
-
-      recommended  plain queue
-      cost         1,200 ns, which saves 0.0% of a plain queue's
-      waiting      longest 350 ns, within 350
-      warning      3 of 15 reads and writes were free first touches; try more turns
-
-      """
-
-    tune = "tune d.json --try-limits 2 --no-passive"
-    expect run_command("{tune} --wait-ns 350") == CommandResult { stdout: met }
-
-    missed = run_command("{tune} --wait-ns 349 --percentile 99.9 --trace order.csv")
-    expect missed.exit_code == 1 and missed.stderr == "nearby: no setting met the target\n"
-    expect missed.stdout.ends_with("closest  plain queue\nwaiting  p99.9 350 ns, over 349\n")
-    expect read_file("order.csv") is none
-
-    expect run_command("{tune} --wait-ns 50 --percentile 40").exit_code == 0
-    expect run_command("{tune} --wait-ns 50 --percentile {each("0", "100.001")}").exit_code == 2
-  })
-}
-
-test "the settings that are tried are those that the flags name" with scenarios {
-  with_tool(() => {
-    flags = "--limits 7,5 --active 3 --rotate 9"
-    expect run_command("run small.json {flags}").stdout.starts_with("setting   {flags}\n")
-
-    describe(sockets(1), duet)
-    grid = "--try-limits 7 --try-active 3 --try-rotate 9,5"
-    rows = run_command("tune d.json --wait-ns 350 {grid}").stdout
-    expect rows.lines()[1..8].map(row => row.cut_text("  ").0) == [
-      "plain queue",
-      "--active 3 --rotate 5",
-      "--active 3 --rotate 9",
-      "--limits 7",
-      "--limits 7 --active 3 --rotate 5",
-      "--limits 7 --active 3 --rotate 9",
-      "",
-    ]
-  })
-}
-
-const no_moves = """
-  moved to another  lines  ns each  cost ns
-  core                  0       10        0
-  total                 0                 0
-  """
-
-test "a waiter that's chosen as its patience runs out has no timeout" with scenarios {
-  (patience_ns, timeouts) = each((100, 0), (99, 999), (50, 999))
-  with_tool(() => {
-    describe(flat(2), Workload { turns: 1000, patience_ns, data: [] })
-    stdout = """
-      setting   plain queue
-      threads   2
-      turns     1,000 in 100,000 ns
-      timeouts  {timeouts}
-      wait ns   median 100, p99 100, longest 100
-
-      {no_moves}
-
-      """
-
-    expect run_command("run d.json") == CommandResult { stdout }
-  })
-}
-
-test "the waiters that aren't chosen as their patience runs out all time out" with scenarios {
-  flags = each("", "--active 1 --rotate 2")
-  with_tool(() => {
-    describe(flat(20), Workload { turns: 20, patience_ns: 100, data: [] })
-    stdout = """
-      setting   {if flags.is_empty() { "plain queue" } else { flags }}
-      threads   20
-      turns     20 in 2,000 ns
-      timeouts  171
-      wait ns   median 900, p99 1,900, longest 1,900
-
-      {no_moves}
-
-      """
-
-    expect run_command("run d.json {flags}") == CommandResult { stdout }
-  })
-}
-
-test "run and tune both let a handoff win a tie that the transfers bring about" with scenarios {
-  with_tool(() => {
-    describe(sockets(1), Workload { turns: 1000, patience_ns: 200, data: [all_of(1)] })
-    ran = """
-      setting   --limits 4
-      threads   2
-      turns     1,000 in 199,900 ns
-      timeouts  0
-      wait ns   median 200, p99 200, longest 200
-
-      moved to another  lines  ns each  cost ns
-      socket              999      100   99,900
-      core                  0       10        0
-      total               999            99,900
-
-      """
-
-    expect run_command("run d.json --limits 4") == CommandResult { stdout: ran }
-
-    tuned = """
-      setting      socket moves  core moves  cost ns  saved  timeouts  longest ns  target
-      plain queue           999           0   99,900   0.0%         0         200     met
-      --limits 1            999           0   99,900   0.0%         0         200     met
-      --limits 4            999           0   99,900   0.0%         0         200     met
-
-      recommended  plain queue
-      cost         99,900 ns, which saves 0.0% of a plain queue's
-      waiting      longest 200 ns, within 200
-
-      """
-
-    expect run_command("tune d.json --wait-ns 200 --try-limits 1,4 --no-passive")
-      == CommandResult { stdout: tuned }
-  })
-}
-
-test "stress gives each thread its turns" with scenarios {
-  with_tool(() => {
-    result = run_command("stress small.json --limits 3,2 --active 1 --turns 5")
-    expect result.exit_code == 0
-    expect result.stdout.starts_with("threads      6\nturns        30\n")
-  })
-}
-
-test "stress runs threads on only the kinds' cores" with scenarios {
-  with_tool(() => {
-    var workload = with_kinds.workload
-    workload.kind("lookup").cores = [2]
-    describe(with_kinds.machine, workload)
-    result = run_command("stress d.json --limits 2 --turns 5")
-    expect result.exit_code == 0
-    expect result.stdout.starts_with("threads      4\nturns        20\n")
-  })
-}
-
-test "stress says when it tried no timeout" with scenarios {
-  with_tool(() => {
-    describe(small.machine, Workload { ..small.workload, cores: [7] })
-    stdout = """
-      threads      1
-      turns        5
-      timeouts     0
-      close calls  0 (the lock arrived as a thread was giving up)
-      No two threads held the lock at once, and no group went over its limit while another waited.
-      But nobody timed out, so that wasn't tried.
-
-      """
-
-    expect run_command("stress d.json --turns 5") == CommandResult { stdout }
-  })
-}
-
-test "the largest numbers stand for no limit" with scenarios {
-  with_tool(() => {
-    most = Int.max_value()
-    flags = "--limits {most},{most} --active {most} --rotate {most}"
-    expect run_command("run small.json {flags}").exit_code == 0
-  })
-}
-
-test "bad input is refused with its reason" with scenarios {
-  with_tool(() => {
-    expect run_command("stress gone.json") == refused(`"gone.json": no such file or folder`)
-    expect run_command("stress empty.json") == refused(`empty.json: "machine": is needed`)
-    expect run_command("stress small.json --limits 4")
-      == refused("--limits takes one number for each level of groups: socket, cluster")
-
-    expect run_command("run small.json --rotate 4") == refused("--rotate needs --active")
-    expect run_command("stress small.json --rotate 4").exit_code == 2
-
-    result = run_command("stress small.json --limits {each("4,0", "4,", "x")}")
-    expect result.exit_code == 2 and result.stderr.contains("must be numbers from 1 up")
-  })
-}
-
-const writer_and_reader = Workload {
-  turns: 10,
-  data: [all_of(1), all_of(2)],
-  kinds: [
-    Kind {
-      name: "writer",
-      cores: [0],
-      hold_ns: 300,
-      data: [Access { write: 1 }, Access { read: 2 }],
-    },
-    Kind {
-      name: "reader",
-      cores: [2],
-      patience_ns: 200,
-      data: [Access { read: 1 }, Access { read: 2 }],
-    },
-  ],
-}
-
-test "with kinds, a trace has the lines written, the lines read and the kind" with scenarios {
-  with_tool(() => {
-    describe(sockets(2), Workload { ..writer_and_reader, turns: 3 })
-    expect run_command("run d.json --trace order.csv").exit_code == 0
-    expect read_file("order.csv") == """
-      core,asked_ns,queued_ns,began_ns,timeouts,transfer_ns,lines,reads,kind
-      2,0,0,0,0,0,,0 2 1,reader
-      0,0,0,100,0,300,0,1 2,writer
-      2,100,500,700,2,100,,0 1 2,reader
-
-      """
-  })
-}
-
-test "kinds that share a core or overrun a region are bad input" with scenarios {
-  with_tool(() => {
-    describe(sockets(2), Workload {
-      turns: 10,
-      data: [all_of(1)],
-      kinds: [Kind { name: "a", cores: [0, 3] }, Kind { name: "b", cores: [3] }],
-    })
-
-    expect run_command("run d.json") == refused("d.json: the workload lists core 3 twice")
-
-    describe(sockets(2), Workload {
-      turns: 10,
-      data: [all_of(4)],
-      kinds: [Kind { name: "a", cores: [0], data: [Access { read: 3, write: 2 }] }],
-    })
-
-    expect run_command("run d.json")
-      == refused("d.json: kind a touches more lines than data[0] has")
-  })
-}
-
-test "run reports each kind's turns, timeouts, cost and waits" with scenarios {
-  with_tool(() => {
-    describe(sockets(2), writer_and_reader)
-    stdout = """
-      setting   plain queue
-      threads   2
-      turns     10 in 3,100 ns
-      timeouts  5
-      wait ns   median 200, p99 600, longest 600
-
-      moved to another  lines  ns each  cost ns
-      socket               11      100    1,100
-      core                  0       10        0
-      total                11             1,100
-
-      kind    threads  turns  timeouts  cost ns  median ns  p99 ns  longest ns
-      writer        1      5         0      700        200     200         200
-      reader        1      5         5      400        400     600         600
-
-      """
-
-    expect run_command("run d.json") == CommandResult { stdout }
-  })
-}
-
-test "nearest and farthest go by the hierarchy, even if a far move is cheaper" with scenarios {
-  with_tool(() => {
-    describe(sockets(2, socket_ns: 10, core_ns: 100), Workload {
-      turns: 9,
-      data: [all_of(1), all_of(1)],
-      kinds: [
-        Kind { name: "writer", cores: [1] },
-        Kind { name: "near", cores: [0], data: [Access { read: 1 }, Access {}] },
-        Kind { name: "far", cores: [2], data: [Access { read: 1 }, Access {}] },
-      ],
-    })
-
-    stdout = """
-      setting   plain queue
-      threads   3
-      turns     9 in 1,250 ns
-      timeouts  0
-      wait ns   median 220, p99 310, longest 310
-
-      moved to another  lines  ns each  cost ns
-      socket                5       10       50
-      core                  3      100      300
-      total                 8               350
-
-      kind    threads  turns  timeouts  cost ns  median ns  p99 ns  longest ns
-      writer        1      3         0       30        310     310         310
-      near          1      3         0      300        220     220         220
-      far           1      3         0       20        310     310         310
-
-      """
-
-    expect run_command("run d.json") == CommandResult { stdout }
-  })
-}
-
-test "run shows no waits for a kind that had no turn" with scenarios {
-  with_tool(() => {
-    describe(sockets(3, socket_ns: 10, core_ns: 100), Workload {
-      turns: 5,
-      data: [all_of(2)],
-      kinds: [
-        Kind { name: "lookup", cores: [0, 1, 2, 4, 5], data: [Access { read: 2 }] },
-        Kind { name: "late", cores: [3] },
-      ],
-    })
-
-    stdout = """
-      setting   plain queue
-      threads   6
-      turns     5 in 1,120 ns
-      timeouts  0
-      wait ns   median 400, p99 820, longest 820
-
-      moved to another  lines  ns each  cost ns
-      socket                2       10       20
-      core                  6      100      600
-      total                 8               620
-
-      kind    threads  turns  timeouts  cost ns  median ns  p99 ns  longest ns
-      lookup        5      5         0      620        400     820         820
-      late          1      0         0        0          -       -           -
-
-      """
-
-    expect run_command("run d.json") == CommandResult { stdout }
-  })
-}
-
-fn batch_and_net(net_wait_ns: Int) -> Workload {
-  Workload {
-    turns: 20,
-    data: [all_of(1)],
-    kinds: [
-      Kind { name: "batch", cores: [0, 1] },
-      Kind { name: "net", cores: [2], wait_ns: net_wait_ns },
-    ],
-  }
-}
-
-fn no_setting_met(stdout: Str) -> CommandResult {
-  CommandResult { exit_code: 1, stdout, stderr: "nearby: no setting met the target\n" }
-}
-
-test "tune recommends the cheapest setting that meets every kind's target" with scenarios {
-  with_tool(() => {
-    describe(sockets(2), batch_and_net(net_wait_ns: 530))
-    stdout = """
-      setting      socket moves  core moves  cost ns  saved  timeouts  batch turns  net turns  batch p75 ns  net p75 ns  longest ns  target
-      plain queue            13           6    1,360   0.0%         0           13          7           400         310         400     met
-      --limits 2             13           6    1,360   0.0%         0           13          7           400         310         400     met
-      --limits 4              8          11      910  33.1%         0           15          5           310         530         530     met
-      --limits 8              5          14      640  52.9%         0           17          3           110         970         970  missed
-
-      recommended  --limits 4
-      cost         910 ns, which saves 33.1% of a plain queue's
-      waiting      batch p75 310 ns, within 400
-      waiting      net p75 530 ns, within 530
-      longest      530 ns
-
-      """
-
-    flags = "--wait-ns 400 --percentile 75 --try-limits 2,4,8 --no-passive"
-    expect run_command("tune d.json {flags}") == CommandResult { stdout }
-  })
-}
-
-test "the closest setting has the least excess over any kind's target" with scenarios {
-  with_tool(() => {
-    describe(sockets(2), batch_and_net(net_wait_ns: 450))
-    stdout = """
-      setting      socket moves  core moves  cost ns  saved  timeouts  batch turns  net turns  batch p50 ns  net p50 ns  longest ns  target
-      plain queue            13           6    1,360   0.0%         0           13          7           310         310         400  missed
-      --limits 2             13           6    1,360   0.0%         0           13          7           310         310         400  missed
-      --limits 4              8          11      910  33.1%         0           15          5           110         530         530  missed
-      --limits 8              5          14      640  52.9%         0           17          3           110         970         970  missed
-
-      closest  --limits 4
-      waiting  batch p50 110 ns, within 200
-      waiting  net p50 530 ns, over 450
-
-      """
-
-    flags = "--wait-ns 200 --percentile 50 --try-limits 2,4,8 --no-passive"
-    expect run_command("tune d.json {flags}") == no_setting_met(stdout)
-  })
-}
-
-test "a kind that had no turn misses its target" with scenarios {
-  with_tool(() => {
-    describe(sockets(2), Workload {
-      turns: 2,
-      data: [all_of(1)],
-      kinds: [Kind { name: "early", cores: [1, 2] }, Kind { name: "late", cores: [0] }],
-    })
-
-    stdout = """
-      setting      socket moves  core moves  cost ns  saved  timeouts  early turns  late turns  early longest ns  late longest ns  target
-      plain queue             1           0      100   0.0%         0            2           0               100                -  missed
-      --limits 4              1           0      100   0.0%         0            2           0               100                -  missed
-
-      closest  plain queue
-      waiting  early longest 100 ns, within 1,000
-      waiting  late had no turn
-
-      """
-
-    flags = "--wait-ns 1000 --try-limits 4 --no-passive"
-    expect run_command("tune d.json {flags}") == no_setting_met(stdout)
-  })
-}
-
-test "run takes several seeds' trials together" with scenarios {
-  with_tool(() => {
-    describe(sockets(2), six_turns)
-    stdout = """
-      seeds 1 to 3, taken together
-
-      setting   plain queue
-      threads   4
-      turns     18 in 2,760 ns
-      timeouts  0
-      wait ns   median 300, p99 600, longest 600
-
-      moved to another  lines  ns each  cost ns
-      socket                9      100      900
-      core                  6       10       60
-      total                15               960
-
-      """
-
-    expect run_command("run d.json --seeds 3") == CommandResult { stdout }
-  })
-}
-
-test "run takes each kind's turns together too, and counts its threads once" with scenarios {
-  with_tool(() => {
-    describe(sockets(2), Workload {
-      turns: 12,
-      think_ns: 50,
-      seed: -1,
-      data: [Region { lines: 4, touched: 2 }],
-      kinds: [
-        Kind { name: "update", cores: [0, 2], hold_ns: 200 },
-        Kind { name: "lookup", cores: [1, 3], patience_ns: 400, data: [Access { read: 3 }] },
-      ],
-    })
-
-    stdout = """
-      seeds -1 to 0, taken together
-
-      setting   --limits 2
-      threads   4
-      turns     24 in 6,617 ns
-      timeouts  17
-      wait ns   median 577, p99 1,427, longest 1,427
-
-      moved to another  lines  ns each  cost ns
-      socket               28      100    2,800
-      core                 17       10      170
-      total                45             2,970
-
-      kind    threads  turns  timeouts  cost ns  median ns  p99 ns  longest ns
-      update        2     12         0    1,750        561     808         808
-      lookup        2     12        17    1,220        941   1,427       1,427
-
-      """
-
-    expect run_command("run d.json --limits 2 --seeds 2") == CommandResult { stdout }
-  })
-}
-
-const commands_with_seeds: List<Str> = ["run d.json", "tune d.json --wait-ns 1000 --no-passive"]
-
-test "only one seed can have a trace, and naming it changes nothing" with scenarios {
-  command = each(commands_with_seeds)
-  with_tool(() => {
-    describe(sockets(2), six_turns)
-    expect run_command("{command} --seeds 2 --trace t.csv")
-      == refused("--trace saves one trial, so it can't go with --seeds 2")
-    expect read_file("t.csv") is none
-
-    usual = run_command("{command} --trace usual.csv")
-    expect run_command("{command} --seeds 1 --trace t.csv") == usual and usual.exit_code == 0
-    expect read_file("t.csv") == read_file("usual.csv")
-  })
-}
-
-test "too many seeds, or too many turns for them, are bad input" with scenarios {
-  command = each(commands_with_seeds)
-  with_tool(() => {
-    describe(sockets(2), six_turns)
-    result = run_command("{command} --seeds {each(0, 101)}")
-    expect result.exit_code == 2 and result.stdout == "" and result.stderr.contains("--seeds")
-
-    describe(sockets(2), Workload { ..six_turns, turns: 50_000_001 })
-    expect run_command("{command} --seeds 2")
-      == refused("--seeds 2: the trials have more than 100,000,000 turns in all")
-  })
-}
-
-test "the last seed may be the largest that a description can give" with scenarios {
-  command = each(commands_with_seeds)
-  with_tool(() => {
-    describe(sockets(2), Workload { ..six_turns, seed: Int.max_value() - 1 })
-    expect run_command("{command} --seeds 2").stdout.lines()[0]
-      == "seeds 9223372036854775806 to 9223372036854775807, taken together"
-    expect run_command("{command} --seeds 3")
-      == refused("--seeds 3: the last seed would be over 9223372036854775807")
-  })
-}
-
-test "stress doesn't take --seeds" with scenarios {
-  with_tool(() => {
-    result = run_command("stress small.json --seeds 1")
-    expect result.exit_code == 2 and result.stderr.contains("--seeds")
-  })
-}
-
-test "tune drops a setting that only met the target with a lucky seed" with scenarios {
-  with_tool(() => {
-    describe(sockets(3), Workload { turns: 40, think_ns: 150, data: [three_of_eight] })
-    one = """
-      setting      socket moves  core moves  cost ns  saved  timeouts  longest ns  target
-      plain queue            68          37    7,170   0.0%         0       1,665     met
-      --limits 2             61          47    6,570   8.4%         0       1,928     met
-      --limits 4             53          55    5,850  18.4%         0       1,614     met
-      --limits 8             41          60    4,700  34.4%         0       2,344     met
-
-      recommended  --limits 8
-      cost         4,700 ns, which saves 34.4% of a plain queue's
-      waiting      longest 2,344 ns, within 2,350
-
-      """
-
-    four = """
-      seeds 1 to 4, taken together
-
-      setting      socket moves  core moves  cost ns  saved  timeouts  longest ns           target
-      plain queue           275         158   29,080   0.0%         0       1,961              met
-      --limits 2            256         177   27,370   5.9%         0       2,272              met
-      --limits 4            224         199   24,390  16.1%         0       1,945              met
-      --limits 8            152         255   17,750  39.0%         0       2,373  missed (seed 4)
-
-      recommended  --limits 4
-      cost         24,390 ns, which saves 16.1% of a plain queue's
-      waiting      longest 1,945 ns, within 2,350
-
-      """
-
-    tune = "tune d.json --try-limits 2,4,8 --no-passive"
-    expect run_command("{tune} --wait-ns 2350 --seeds 1") == CommandResult { stdout: one }
-    expect run_command("{tune} --wait-ns 2350 --seeds 4") == CommandResult { stdout: four }
-
-    // The first seed alone would meet this target.
-    missed = run_command("{tune} --wait-ns 1700 --seeds 4")
-    expect missed.exit_code == 1 and missed.stdout.starts_with("seeds 1 to 4, taken together\n\n")
-    expect missed.stdout.ends_with(
-      "closest  --limits 4\nwaiting  longest 1,945 ns, over 1,700 (seed 2)\n"
-    )
-  })
-}
-
-test "tune takes each kind's percentile from all the seeds' turns" with scenarios {
-  with_tool(() => {
-    describe(sockets(3), Workload {
-      turns: 60,
-      think_ns: 100,
-      seed: 999,
-      data: [three_of_eight],
-      kinds: [
-        Kind { name: "pool", cores: [0, 1, 2, 3, 4] },
-        Kind { name: "net", cores: [5], wait_ns: 2000, data: [Access { read: 2 }] },
-      ],
-    })
-
-    stdout = """
-      seeds 999 to 1001, taken together
-
-      setting      socket moves  core moves  cost ns  saved  timeouts  pool turns  net turns  pool p90 ns  net p90 ns  longest ns             target
-      plain queue           298         165   31,450   0.0%         0         150         30        1,527       1,617       1,673                met
-      --limits 2            290         172   30,720   2.3%         0         151         29        1,757       1,732       2,012                met
-      --limits 8            184         231   20,710  34.1%         0         151         29        2,265       2,202       2,779  missed (seed 999)
-
-      recommended  --limits 2
-      cost         30,720 ns, which saves 2.3% of a plain queue's
-      waiting      pool p90 1,757 ns, within 5,000
-      waiting      net p90 1,732 ns, within 2,000
-      longest      2,012 ns
-
-      """
-
-    flags = "--wait-ns 5000 --percentile 90 --try-limits 2,8 --no-passive --seeds 3"
-    expect run_command("tune d.json {flags}") == CommandResult { stdout }
-  })
-}
-
-// Returns the cells under a heading in the table that `tune` printed.
-fn column(report: Str, heading: Str) -> List<Text> {
-  lines = report.lines()
-  top = lines.find_where(line => line.starts_with("setting")) else panic("there's a table")
-  height = lines[top..].find("") else panic("a verdict follows the table")
-  rows = lines[top..top + height].map(cells_of)
-  at = rows[0].find(heading) else return []
-  rows[1..].map(row => row[at])
-}
-
-fn cells_of(line: Str) -> List<Text> {
-  line.split_text("  ").filter(cell => not cell.is_empty()).map(cell => "{cell.trim()}")
-}
-
-test "tune shows that a setting only costs more because a kind gets more turns" with scenarios {
-  with_tool(() => {
-    describe(two_sockets.machine, Workload {
-      ..two_sockets.workload,
-      think_ns: 0,
-      kinds: [
-        Kind { name: "w", cores: [0, 1] },
-        Kind { name: "idle", cores: [16, 17, 18, 19], data: [Access {}, Access {}] },
-      ],
-    })
-
-    report = run_command("tune d.json --wait-ns 100000 --try-limits 1 --no-passive").stdout
-    expect column(report, "saved") == ["0.0%", "-49.3%"]
-    expect column(report, "w turns") == ["3,334", "4,999"]
-    expect column(report, "idle turns") == ["6,666", "5,001"]
-  })
-}
-
-test "tune shows the longest wait, which a percentile hides" with scenarios {
-  with_tool(() => {
-    describe(sockets(3), Workload { turns: 1000, think_ns: 50, data: [three_of_eight] })
-    stdout = """
-      setting        socket moves  core moves  cost ns  saved  timeouts  p99 ns  longest ns  target
-      plain queue           1,746       1,131  185,910   0.0%         0   1,801       1,895     met
-      --limits 4            1,465       1,344  159,940  14.0%         0   1,921       2,002     met
-      --limits 16             501       2,051   70,610  62.0%         0   3,490       3,565  missed
-      --limits 1000             5       2,393   24,430  86.9%         0     259     124,208     met
-
-      recommended  --limits 1000
-      cost         24,430 ns, which saves 86.9% of a plain queue's
-      waiting      p99 259 ns, within 2,500
-      longest      124,208 ns
-
-      """
-
-    flags = "--wait-ns 2500 --percentile 99 --try-limits 4,16,1000 --no-passive"
-    expect run_command("tune d.json {flags}") == CommandResult { stdout }
-  })
-}
-
-test "a recommendation that starves most threads shows their wait" with scenarios {
-  with_tool(() => {
-    describe(two_sockets.machine, two_sockets.workload)
-    flags = "--wait-ns 25000 --percentile 99 --try-limits 64,10000 --no-passive"
-    report = run_command("tune d.json {flags}").stdout
-    expect report.contains("recommended  --limits 10000,10000\n")
-    expect report.ends_with("p99 1,277 ns, within 25,000\nlongest      1,832,085 ns\n")
-    expect column(report, "longest ns").last() == "1,832,085"
-  })
-}
-
-test "tune doesn't recommend a setting that one seed alone would miss with" with scenarios {
-  set_time_limit(120s)
-  with_tool(() => {
-    var workload = with_kinds.workload
-    workload.kind("net").wait_ns = 8900
-    describe(with_kinds.machine, workload)
-    flags = "--wait-ns 25000 --percentile 99 --no-passive --seeds 8"
-    report = run_command("tune d.json {flags}").stdout
-    expect report.contains("recommended  --limits 4\n")
-    expect column(report, "target") == ["met", "met", "met", "missed (seed 2)", "missed (seed 1)"]
-  })
-}
-
-test "a row names the first seed that missed, even if its pooled wait is within" with scenarios {
-  with_tool(() => {
-    describe(sockets(3), Workload { turns: 60, think_ns: 150, seed: 999, data: [three_of_eight] })
-    stdout = """
-      seeds 999 to 1002, taken together
-
-      setting      socket moves  core moves  cost ns  saved  timeouts  p90 ns  longest ns              target
-      plain queue           407         253   43,230   0.0%         0   1,495       1,673                 met
-      --limits 2            393         266   41,960   2.9%         0   1,698       2,037                 met
-      --limits 4            372         268   39,880   7.7%         0   1,705       1,984                 met
-      --limits 8            236         359   27,190  37.1%         0   2,120       2,490  missed (seed 1001)
-
-      recommended  --limits 4
-      cost         39,880 ns, which saves 7.7% of a plain queue's
-      waiting      p90 1,705 ns, within 2,150
-      longest      1,984 ns
-
-      """
-
-    flags = "--wait-ns 2150 --percentile 90 --try-limits 2,4,8 --no-passive --seeds 4"
-    expect run_command("tune d.json {flags}") == CommandResult { stdout }
-  })
-}
-
-test "a kind has to have a turn in every trial" with scenarios {
-  with_tool(() => {
-    describe(sockets(2), Workload {
-      turns: 20,
-      data: [all_of(1)],
-      kinds: [
-        Kind { name: "near", cores: [0, 1] },
-        Kind { name: "far", cores: [2], think_ns: 3000 },
-      ],
-    })
-
-    stdout = """
-      seeds 1 to 6, taken together
-
-      setting      socket moves  core moves  cost ns  saved  timeouts  near turns  far turns  near longest ns  far longest ns           target
-      plain queue             2         112    1,320   0.0%         0         119          1              400             163  missed (seed 1)
-      --limits 64             1         113    1,230   6.8%         0         119          1              110             823  missed (seed 1)
-
-      closest  plain queue
-      waiting  near longest 400 ns, within 2,500 (seed 2)
-      waiting  far had no turn (seed 1)
-
-      """
-
-    flags = "--wait-ns 2500 --try-limits 64 --no-passive --seeds 6"
-    expect run_command("tune d.json {flags}") == no_setting_met(stdout)
-  })
-}
-
-test "the closest setting goes by single trials, and shows each kind's worst" with scenarios {
-  with_tool(() => {
-    describe(sockets(3), Workload {
-      turns: 60,
-      think_ns: 600,
-      seed: -3,
-      data: [three_of_eight],
-      kinds: [
-        Kind { name: "pool", cores: [0, 1, 2, 3, 4] },
-        Kind { name: "net", cores: [5], wait_ns: 300 },
-      ],
-    })
-
-    stdout = """
-      seeds -3 to -1, taken together
-
-      setting      socket moves  core moves  cost ns  saved  timeouts  pool turns  net turns  pool p50 ns  net p50 ns  longest ns            target
-      plain queue           297         195   31,650   0.0%         0         147         33          816         694       1,524  missed (seed -3)
-      --limits 1            329         162   34,520  -9.1%         0         149         31          839         784       1,856  missed (seed -3)
-      --limits 2            277         214   29,840   5.7%         0         147         33          701         663       1,945  missed (seed -3)
-      --limits 4            266         225   28,850   8.8%         0         147         33          685         656       1,647  missed (seed -3)
-
-      closest  --limits 2
-      waiting  pool p50 707 ns, within 3,000 (seed -1)
-      waiting  net p50 663 ns, over 300 (seed -2)
-
-      """
-
-    flags = "--wait-ns 3000 --percentile 50 --try-limits 1,2,4 --no-passive --seeds 3"
-    expect run_command("tune d.json {flags}") == no_setting_met(stdout)
-  })
-}
-
-test "tune warns that a large region's caches never warmed up" with scenarios {
-  with_tool(() => {
-    var workload = two_sockets.workload
-    workload.data[1].lines = 1_000_000
-    describe(two_sockets.machine, workload)
-    flags = "--wait-ns 25000 --percentile 99 --try-limits 16,64 --no-passive"
-    result = run_command("tune d.json {flags}")
-    expect result.exit_code == 0 and result.stdout.contains("recommended  --limits 64,16\n")
-    expect result.stdout.lines().last()
-      == "warning      58,383 of 70,000 reads and writes were free first touches; try more turns"
-  })
-}
-
-test "the warning counts first reads and first writes, in every trial" with scenarios {
-  with_tool(() => {
-    describe(sockets(3), Workload {
-      turns: 400,
-      think_ns: 150,
-      data: [all_of(1), Region { lines: 1000, touched: 3 }],
-      kinds: [
-        Kind { name: "put", cores: [0, 3] },
-        Kind { name: "get", cores: [1, 4], data: [Access {}, Access { read: 4 }] },
-      ],
-    })
-
-    stdout = """
-      seeds 1 to 2, taken together
-
-      setting      socket moves  core moves  cost ns  saved  timeouts  put turns  get turns  put longest ns  get longest ns  target
-      plain queue         1,016         275  104,350   0.0%         0        391        409           1,253           1,346     met
-      --limits 4            889         305   91,950  11.9%         0        395        405           2,010           1,884     met
-      --limits 16           847         335   88,050  15.6%         0        391        409           4,487           4,298     met
-
-      recommended  --limits 16
-      cost         88,050 ns, which saves 15.6% of a plain queue's
-      waiting      put longest 4,487 ns, within 10,000
-      waiting      get longest 4,298 ns, within 10,000
-      warning      1,526 of 3,200 reads and writes were free first touches; try more turns
-
-      """
-
-    flags = "--wait-ns 10000 --try-limits 4,16 --no-passive --seeds 2"
-    expect run_command("tune d.json {flags}") == CommandResult { stdout }
-  })
-}
-
-test "there's no warning until over a tenth of the touches are first ones" with scenarios {
-  with_tool(() => {
-    describe(sockets(3), Workload { turns: 10, data: [all_of(2)] })
-    stdout = """
-      setting      socket moves  core moves  cost ns  saved  timeouts  longest ns  target
-      plain queue             6          12      720   0.0%         0         960     met
-      --limits 4              4          14      540  25.0%         0         960     met
-
-      recommended  --limits 4
-      cost         540 ns, which saves 25.0% of a plain queue's
-      waiting      longest 960 ns, within 5,000
-
-      """
-
-    tune = "tune d.json --wait-ns 5000 --try-limits 4 --no-passive"
-    expect run_command(tune) == CommandResult { stdout }
-
-    describe(sockets(3), Workload { turns: 9, data: [all_of(2)] })
-    expect run_command(tune).stdout.lines().last()
-      == "warning      2 of 18 reads and writes were free first touches; try more turns"
-  })
-}
-
-test "tune finds a cheapest setting whose inner limit is above its outer one" with scenarios {
-  with_tool(() => {
-    describe(two_sockets.machine, Workload {
-      ..two_sockets.workload,
-      kinds: [
-        Kind { name: "w", cores: List.filled_by(16, core => core) },
-        Kind {
-          name: "net",
-          cores: [16],
-          think_ns: 3000,
-          wait_ns: 1500,
-          data: [Access {}, Access {}],
-        },
-      ],
-    })
-
-    report = run_command("tune d.json --wait-ns 100000 --try-limits 1,64 --no-passive").stdout
-    expect report.contains("recommended  --limits 1,64\ncost         1,036,528 ns")
-  })
-}
-
-const five_levels: List<Level> = [
-  Level { name: "board", count: 2, transfer_ns: 200 },
-  Level { name: "socket", count: 2, transfer_ns: 120 },
-  Level { name: "die", count: 2, transfer_ns: 60 },
-  Level { name: "cluster", count: 2, transfer_ns: 40 },
-  Level { name: "core", count: 2, transfer_ns: 12 },
-]
-
-test "tune tries every combination of limits on a machine of four levels" with scenarios {
-  with_tool(() => {
-    describe(five_levels[1..], Workload {
-      turns: 300,
-      think_ns: 20,
-      data: [all_of(4)],
-      kinds: [
-        Kind { name: "w", cores: [0, 1, 2, 3, 4, 5, 6, 7] },
-        Kind { name: "net", cores: [8], think_ns: 3000, wait_ns: 800, data: [Access {}] },
-      ],
-    })
-
-    stdout = """
-      setting            socket moves  die moves  cluster moves  core moves  cost ns   saved  timeouts  w turns  net turns  w longest ns  net longest ns  target
-      plain queue                   0        572            572           0   57,200    0.0%         0      287         13         2,239           2,372  missed
-      --limits 1,1,1                0      1,100              0           0   66,000  -15.4%         0      276         24         2,577             298     met
-      --limits 1,1,16               0      1,100              0           0   66,000  -15.4%         0      276         24         2,577             298     met
-      --limits 1,16,1               0        116          1,000           0   46,960   17.9%         0      280         20         9,718             244     met
-      --limits 1,16,16              0        104              8       1,040   19,040   66.7%         0      289         11        13,361             316     met
-      --limits 16,1,1               0      1,128              0           0   67,680  -18.3%         0      283         17         2,480           4,334  missed
-      --limits 16,1,16              0      1,128              0           0   67,680  -18.3%         0      283         17         2,480           4,334  missed
-      --limits 16,16,1              0         92          1,044           0   47,280   17.3%         0      285         15         9,685           3,134  missed
-      --limits 16,16,16             0         96              8       1,052   18,704   67.3%         0      290         10        14,257             969  missed
-
-      recommended  --limits 1,16,16
-      cost         19,040 ns, which saves 66.7% of a plain queue's
-      waiting      w longest 13,361 ns, within 100,000
-      waiting      net longest 316 ns, within 800
-
-      """
-
-    flags = "--wait-ns 100000 --try-limits 16,1 --no-passive"
-    expect run_command("tune d.json {flags}") == CommandResult { stdout }
-  })
-}
-
-test "tune tries no inner limit above an outer one on a machine of five levels" with scenarios {
-  with_tool(() => {
-    describe(five_levels, Workload { turns: 200, think_ns: 20, data: [all_of(4)] })
-    stdout = """
-      setting               board moves  socket moves  die moves  cluster moves  core moves  cost ns   saved  timeouts  longest ns  target
-      plain queue                   348           304         72             24          48  111,936    0.0%         0      20,988     met
-      --limits 1,1,1,1              796             0          0              0           0  159,200  -42.2%         0      27,900     met
-      --limits 16,1,1,1              48           748          0              0           0   99,360   11.2%         0      18,620     met
-      --limits 16,16,1,1             48             4        744              0           0   54,720   51.1%         0      21,177     met
-      --limits 16,16,16,1            48             4         16            728           0   40,160   64.1%         0      35,576     met
-      --limits 16,16,16,16           48             4         16             32         696   20,672   81.5%         0      39,183     met
-
-      recommended  --limits 16,16,16,16
-      cost         20,672 ns, which saves 81.5% of a plain queue's
-      waiting      longest 39,183 ns, within 100,000
-
-      """
-
-    flags = "--wait-ns 100000 --try-limits 1,16 --no-passive"
-    expect run_command("tune d.json {flags}") == CommandResult { stdout }
-  })
-}
+pub const commands_with_seeds: List<Str> = ["run d.json", "tune d.json --wait-ns 1000 --no-passive"]

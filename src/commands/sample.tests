@@ -63,9 +63,9 @@ pub const duet = Workload { turns: 5, hold_ns: 50, data: [all_of(3)] }
 pub const six_turns = Workload { turns: 6, data: [all_of(1)] }
 
 // The files in examples/.
-pub const small_file: [u8] = embed "../examples/small.json"
-const two_sockets_file: [u8] = embed "../examples/two-sockets.json"
-const kinds_file: [u8] = embed "../examples/kinds.json"
+pub const small_file: [u8] = embed "../../examples/small.json"
+const two_sockets_file: [u8] = embed "../../examples/two-sockets.json"
+const kinds_file: [u8] = embed "../../examples/kinds.json"
 
 pub const small = sample_of(small_file)
 pub const two_sockets = sample_of(two_sockets_file)
