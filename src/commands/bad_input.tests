@@ -1,7 +1,7 @@
 // Flags and descriptions that are refused.
 import server/scenarios { run_command }
 import ../main { commands_with_seeds, refused, with_tool }
-import ./sample { Access, Kind, Workload, all_of, describe, six_turns, sockets }
+import ./sample { Access, Kind, Workload, all_of, describe, scattered, six_turns, small, sockets }
 
 test "bad input is refused with its reason" with scenarios {
   with_tool(() => {
@@ -15,6 +15,24 @@ test "bad input is refused with its reason" with scenarios {
 
     result = run_command("stress small.json --limits {each("4,0", "4,", "x")}")
     expect result.exit_code == 2 and result.stderr.contains("must be numbers from 1 up")
+  })
+}
+
+test "run and stress both refuse a setting that doesn't fit" with scenarios {
+  command = each("run", "stress")
+  with_tool(() => {
+    describe(small.machine, scattered)
+    expect run_command("{command} d.json --limits 4")
+      == refused("--limits takes one number for each level of groups: socket, cluster")
+    expect run_command("{command} d.json --rotate 4") == refused("--rotate needs --active")
+  })
+}
+
+test "tune's trace can't replace the description" with scenarios {
+  with_tool(() => {
+    describe(small.machine, scattered)
+    expect run_command("tune d.json --wait-ns 5000 --trace ./d.json")
+      == refused("--trace would overwrite the description")
   })
 }
 

@@ -1,7 +1,10 @@
 // The reports and traces of `run`.
 import server/scenarios { CommandResult, read_file, run_command }
 import ../main { refused, with_tool }
-import ./sample { Access, Kind, Region, Workload, all_of, describe, duet, flat, six_turns, sockets }
+import ./sample {
+  Access, Kind, Region, Workload, all_of, describe, duet, flat, scattered, six_turns, small,
+  sockets,
+}
 
 test "run reports the transfers and the waits" with scenarios {
   with_tool(() => {
@@ -21,6 +24,28 @@ test "run reports the transfers and the waits" with scenarios {
       """
 
     expect run_command("run d.json --limits 8 --active 1") == CommandResult { stdout }
+  })
+}
+
+test "run reports three levels, with timeouts and a passive list" with scenarios {
+  with_tool(() => {
+    describe(small.machine, scattered)
+    stdout = """
+      setting   --limits 3,2 --active 1 --rotate 16
+      threads   6
+      turns     60 in 9,766 ns
+      timeouts  18
+      wait ns   median 673, p99 4,428, longest 4,428
+
+      moved to another  lines  ns each  cost ns
+      socket               54      100    5,400
+      cluster              41       30    1,230
+      core                 13       10      130
+      total               108             6,760
+
+      """
+
+    expect run_command("run d.json --limits 3,2 --active 1") == CommandResult { stdout }
   })
 }
 

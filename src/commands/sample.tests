@@ -71,6 +71,9 @@ pub const small = sample_of(small_file)
 pub const two_sockets = sample_of(two_sockets_file)
 pub const with_kinds = sample_of(kinds_file)
 
+// For `small.machine`. Its cores are uneven among the groups, and aren't listed in order.
+pub const scattered = Workload { ..small.workload, turns: 60, cores: [9, 0, 1, 2, 3, 6] }
+
 fn sample_of(file: [u8]) -> Sample {
   json.decode_strict<Sample>(file) catch _ { panic("each example is valid") }
 }

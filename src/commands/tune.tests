@@ -2,7 +2,7 @@
 import server/scenarios { CommandResult, read_file, run_command }
 import ../main { with_tool }
 import ./sample {
-  Access, Kind, Level, Region, Workload, all_of, describe, duet, sockets, three_of_eight,
+  Access, Kind, Level, Region, Workload, all_of, describe, duet, flat, sockets, three_of_eight,
   two_sockets, with_kinds,
 }
 
@@ -53,7 +53,78 @@ test "tune recommends the simplest of the cheapest settings, or says that none w
   })
 }
 
+test "tune saves none if a plain queue moves nothing" with scenarios {
+  with_tool(() => {
+    describe(sockets(2), Workload { turns: 20, data: [] })
+    stdout = """
+      setting      socket moves  core moves  cost ns  saved  timeouts  longest ns  target
+      plain queue             0           0        0   none         0         300     met
+      --limits 2              0           0        0   none         0         300     met
+
+      recommended  plain queue
+      cost         0 ns, which saves none of a plain queue's
+      waiting      longest 300 ns, within 1,000
+
+      """
+
+    flags = "--wait-ns 1000 --try-limits 2 --no-passive"
+    expect run_command("tune d.json {flags}") == CommandResult { stdout }
+  })
+}
+
 // The settings that are tried
+
+test "tune tries each value once, in rising order, and may recommend a passive list"
+    with scenarios {
+  with_tool(() => {
+    describe(sockets(4), Workload {
+      turns: 200,
+      think_ns: 50,
+      patience_ns: 2500,
+      data: [three_of_eight],
+    })
+
+    stdout = """
+      setting                           socket moves  core moves  cost ns  saved  timeouts  longest ns  target
+      plain queue                                322         263   34,830   0.0%         1       4,116     met
+      --active 1 --rotate 2                      284         244   30,840  11.5%        60      12,481  missed
+      --active 1 --rotate 5                      293         189   31,190  10.5%        88      35,415  missed
+      --active 2 --rotate 2                      272         274   29,940  14.0%        39      13,091  missed
+      --active 2 --rotate 5                      317         205   33,750   3.1%        75      29,678  missed
+      --limits 8                                 189         367   22,570  35.2%        22       3,129     met
+      --limits 8 --active 1 --rotate 2           189         362   22,520  35.3%        44       6,545  missed
+      --limits 8 --active 1 --rotate 5           189         314   22,040  36.7%        53      10,101  missed
+      --limits 8 --active 2 --rotate 2           189         360   22,500  35.4%        29       3,370     met
+      --limits 8 --active 2 --rotate 5           189         351   22,410  35.7%        36       8,158  missed
+
+      recommended  --limits 8 --active 2 --rotate 2
+      cost         22,500 ns, which saves 35.4% of a plain queue's
+      waiting      longest 3,370 ns, within 6,000
+
+      """
+
+    flags = "--wait-ns 6000 --try-limits 8,8 --try-active 2,1 --try-rotate 5,2"
+    expect run_command("tune d.json {flags}") == CommandResult { stdout }
+  })
+}
+
+test "tune tries no limits on a machine with no groups" with scenarios {
+  with_tool(() => {
+    describe(flat(6), Workload { turns: 100, think_ns: 50, data: [all_of(2)] })
+    stdout = """
+      setting                 core moves  cost ns  saved  timeouts  p99.9 ns  longest ns  target
+      plain queue                    198    1,980   0.0%         0       597         597  missed
+      --active 2 --rotate 16         198    1,980   0.0%         0     6,111       6,111  missed
+
+      closest  plain queue
+      waiting  p99.9 597 ns, over 500
+
+      """
+
+    flags = "--wait-ns 500 --percentile 99.9"
+    expect run_command("tune d.json {flags}") == no_setting_met(stdout)
+  })
+}
 
 test "tune finds a cheapest setting whose inner limit is above its outer one" with scenarios {
   with_tool(() => {
