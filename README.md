@@ -240,7 +240,7 @@ notes. How it notes a wait or the end of a turn is only tested.
   checks the pauses, the lines, the limits and both bounds on waiting there. It also checks that
   `tune` gives the same bytes on one processor as on all, and that `run` agrees with each row. It does
   all of that both with kinds and without.
-- test/seeds.py works out the reports of `run` and `tune` with `--seeds` again, from a separate run and
+- test/reports.py works out the reports of `run` and `tune` with `--seeds` again, from a separate run and
   trace for each seed. It does that for every cell and line of `tune`, on drawn workloads and targets.
 - On machines of up to four levels, the grid has any drawn combination of limits just once.
 
