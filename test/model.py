@@ -174,6 +174,11 @@ def default_grid(description):
     return [Setting(limits, *rule) for limits in [(), *combinations] for rule in [(), (2, 16)]]
 
 
+def run_default_grid(description):
+    """Checks a run of each setting that `tune` would try, and returns the records for `check_tune`."""
+    return {setting: [check_run(description, setting)] for setting in default_grid(description)}
+
+
 class Search:
     """`records` has each setting's trials from `run`, in the order that `tune` lists them."""
 

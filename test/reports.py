@@ -1,18 +1,15 @@
 #!/usr/bin/env python3
 """Checks the built program's whole reports, of `run` and of `tune`, against the model in model.py."""
+import contextlib
+import os
 import random
 
-from model import check_seeds, check_tune, default_grid
-from workbench import Setting
+from model import check_seeds, check_tune, cost_of, default_grid, run_default_grid, total, turns_in
+from workbench import Setting, describe, nearby
 
 
-def describe(width, **workload):
-    """Returns a description of two sockets of `width` cores."""
-    machine = [
-        {"name": "socket", "count": 2, "transfer_ns": 100},
-        {"name": "core", "count": width, "transfer_ns": 10},
-    ]
-    return {"machine": machine, "workload": workload}
+def two_sockets(width, **workload):
+    return describe([2, width], prices=[100, 10], **workload)
 
 
 def check_default_search():
@@ -22,7 +19,8 @@ def check_default_search():
         {"name": "net", "cores": [7], "think_ns": 700, "wait_ns": 6000},
     ]
     data = [{"lines": 12, "touched": 4}]
-    description = describe(4, turns=150, hold_ns=100, think_ns=100, data=data, kinds=kinds, seed=-2)
+    workload = dict(turns=150, hold_ns=100, think_ns=100, data=data, kinds=kinds, seed=-2)
+    description = two_sockets(4, **workload)
     records = {setting: check_seeds(description, setting, 5) for setting in default_grid(description)}
     for wait_ns, is_met in [(20000, True), (100, False)]:
         best, _ = check_tune(description, records, wait_ns, 90, "--seeds", 5)
@@ -57,7 +55,7 @@ def check_random_searches():
     for _ in range(30):
         seed, count = rng.choice([-2, 1, 998]), rng.randint(1, 4)
         target = rng.randint(300, 2500), rng.choice([50, 90, 100])
-        description = describe(3, **random_workload(rng), seed=seed)
+        description = two_sockets(3, **random_workload(rng), seed=seed)
         records = {setting: check_seeds(description, setting, count) for setting in settings}
         flags = "--try-limits", "2,16", "--no-passive", "--seeds", count
         best, _ = check_tune(description, records, *target, *flags)
@@ -70,16 +68,66 @@ def check_most_seeds():
     kinds = [{"name": f"k{core}", "cores": [core], "hold_ns": 10**9 - core} for core in range(4)]
     data = [{"lines": 2, "touched": 1}]
     workload = dict(turns=2, hold_ns=0, think_ns=10**9, data=data, kinds=kinds, seed=2**63 - 100)
-    check_seeds(describe(2, **workload), Setting(), 100)
+    check_seeds(two_sockets(2, **workload), Setting(), 100)
 
 
 def check_largest_machine():
     data = [{"lines": 8, "touched": 4}]
-    description = describe(128, turns=500, hold_ns=100, think_ns=50, data=data, seed=-(2**63))
+    description = two_sockets(128, turns=500, hold_ns=100, think_ns=50, data=data, seed=-(2**63))
     check_seeds(description, Setting((8,), active=2, rotate=16), 3)
+
+
+@contextlib.contextmanager
+def one_processor():
+    processors = os.sched_getaffinity(0)
+    os.sched_setaffinity(0, [min(processors)])
+    yield
+    os.sched_setaffinity(0, processors)
+
+
+def check_repeats(**workload):
+    """Checks that a search comes out the same on one processor, and each row when it's run alone."""
+    description = describe([2, 4], turns=500, **workload)
+    records = run_default_grid(description)
+    for setting, trials in records.items():
+        assert (total(turns_in(trials), "timeouts") > 0) == ("patience_ns" in workload), setting
+
+    _, output = check_tune(description, records, 10**6, 100)
+    with one_processor():
+        assert nearby("tune", description, "--wait-ns", 10**6, is_traced=True) == output, workload
+
+
+def check_repeats_with_ties():
+    data = [{"lines": 12, "touched": 4}]
+    check_repeats(hold_ns=100, think_ns=0, data=data)
+    check_repeats(hold_ns=100, think_ns=0, patience_ns=700, data=data)
+    check_repeats(hold_ns=2, think_ns=1, patience_ns=4, data=[])
+
+    # A line's first touch is free, so many of these turns take no time.
+    check_repeats(hold_ns=0, think_ns=0, patience_ns=150, data=[{"lines": 300, "touched": 1}])
+
+
+def check_lone_thread():
+    """Checks a search in which one thread is alone on its socket, so that loose limits starve it."""
+    kinds = [
+        {"name": "update", "cores": [0, 1, 2], "patience_ns": 2000},
+        {"name": "lookup", "cores": [3, 4, 5, 6, 7], "data": [{"read": 4}]},
+        {"name": "alone", "cores": [8], "wait_ns": 6000},
+    ]
+    data = [{"lines": 12, "touched": 4}]
+    description = describe([2, 8], turns=1000, hold_ns=100, think_ns=0, data=data, kinds=kinds)
+    records = run_default_grid(description)
+    best, output = check_tune(description, records, 20000, 95)
+    with one_processor():
+        assert check_tune(description, records, 20000, 95) == (best, output)
+
+    cheapest = min(map(cost_of, records.values()))
+    assert cheapest < cost_of(records[best]), "the lone thread's target ruled nothing out"
 
 
 check_default_search()
 check_random_searches()
 check_most_seeds()
 check_largest_machine()
+check_repeats_with_ties()
+check_lone_thread()

@@ -27,6 +27,15 @@ class Output(NamedTuple):
     trace: bytes | None
 
 
+def describe(counts, prices=(150, 37, 16, 9), **workload):
+    """Returns a description, with a level for each of `counts`."""
+    levels = [
+        {"name": "level_" + "abcd"[index], "count": count, "transfer_ns": prices[index]}
+        for index, count in enumerate(counts)
+    ]
+    return {"machine": levels, "workload": workload}
+
+
 def nearby(command, description, *flags, is_traced=False, exit_code=0):
     Path("machine.json").write_text(json.dumps(description))
     trace = Path("trace.csv")
