@@ -39,19 +39,17 @@ fn run_once(file: Path, flags: Run) {
   description = load(file)
   policy = policy_of(description, flags.limits, flags.active, flags.rotate)
   trace_file = flags.trace?.path()
-  check_seeds(description, flags.seeds, trace_file)
-  check_distinct(file, trace_file)
+  check_trial_flags(file, description, flags.seeds, trace_file)
 
   outcome = series.run(description, policy, flags.seeds)
-  print(report.of_seeds(description, flags.seeds) + report.of_series(description, outcome))
+  print_trials(description, flags.seeds, report.of_series(description, outcome))
   save_trace(trace_file, description, outcome)
 }
 
 fn run_search(file: Path, flags: Tune) {
   description = load(file)
   trace_file = flags.trace?.path()
-  check_seeds(description, flags.seeds, trace_file)
-  check_distinct(file, trace_file)
+  check_trial_flags(file, description, flags.seeds, trace_file)
 
   var search = Search.new(description.kinds, flags.wait_ns, flags.percentile)
   for policy in flags.grid().policies(description.group_levels().size) {
@@ -59,7 +57,7 @@ fn run_search(file: Path, flags: Tune) {
   }
 
   outcome = SearchReport { description, seeds: flags.seeds, search }
-  print(report.of_seeds(description, flags.seeds) + outcome.text())
+  print_trials(description, flags.seeds, outcome.text())
   best = search.best else fail Failure.target_missed
   save_trace(trace_file, description, best.series)
 }
@@ -88,15 +86,14 @@ fn policy_of(description: Description, limits: Counts?, active: Count?, rotate: 
   Policy { limits: limits?.items else [], sidelining }
 }
 
-fn check_seeds(description: Description, seeds: SeedCount, trace_file: Path?) {
+// Checks --seeds and --trace, which `run` and `tune` share.
+fn check_trial_flags(file: Path, description: Description, seeds: SeedCount, trace_file: Path?) {
   if seeds > 1 and trace_file is not none {
     fail Failure.bad_input("--trace saves one trial, so it can't go with --seeds {seeds}")
   }
 
   description.check_seeds(seeds) catch e { fail Failure.bad_input("--seeds {seeds}: {e.reason}") }
-}
 
-fn check_distinct(file: Path, trace_file: Path?) {
   path = trace_file else return
   is_same = io.is_same_file(file, path) catch e { fail Failure.bad_input("{e}") }
   if is_same {
@@ -110,6 +107,11 @@ fn save_trace(trace_file: Path?, description: Description, outcome: Series) {
   io.save_or_print(path, add => report.write_trace(description, only.journal, add)) catch e {
     fail Failure.lost_output("the trace wasn't saved: {e}")
   }
+}
+
+// Prints a report of `run` or `tune`, under the seeds' heading.
+fn print_trials(description: Description, seeds: SeedCount, text: Str) {
+  print(report.of_seeds(description, seeds) + text)
 }
 
 fn print(text: Str) {
