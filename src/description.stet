@@ -183,7 +183,12 @@ fn check_data(kind: Kind, workload: Workload) {
     }
   }
 
-  if kind.data.sum(access => access.read + access.write) > max_touches / workload.turns {
+  check_touch_cap(kind, workload, workload.turns)
+}
+
+// The kind is counted as if it took all of `turns`, which may be those of several trials.
+fn check_touch_cap(kind: Kind, workload: Workload, turns: Turns) {
+  if kind.data.sum(access => access.read + access.write) > max_touches / turns {
     who = if workload.kinds is none {
       "the workload writes"
     } else {
@@ -221,8 +226,7 @@ pub fn Description.check_seeds(self, count: SeedCount) {
 
   turns = Turns.of(count * @workload.turns)
     else fail Invalid { reason: "the trials have more than {max_turns.with_commas()} turns in all" }
-  together = Workload { ..@workload, turns }
-  for kind in @kinds { check_data(kind, together) }
+  for kind in @kinds { check_touch_cap(kind, @workload, turns) }
 }
 
 pub fn Description.with_seed(self, seed: Int) -> Description {
