@@ -10,7 +10,7 @@ import random
 import tasks
 import ./hierarchy { Core }
 
-pub locked port Pacer = Timeline { now, rest, pause, suspend, is_running, rouse, retire }
+pub locked port Pacer = Timeline { now, sleep, pause, suspend, is_running, rouse, retire }
 
 const bells = tasks.Notify.new()
 
@@ -46,7 +46,7 @@ pub fn Timeline.new(cores: [Core], rng: random.Rng) -> Timeline {
 
 // Even a sleep of no time lasts until the other threads that are due have had their chance to run.
 pub fn sleep(core: Core, nanos: Int) {
-  Pacer.rest(core, nanos)
+  Pacer.sleep(core, nanos)
   block(core)
 }
 
@@ -75,7 +75,7 @@ fn Timeline.now(self) -> Int { @time }
 
 fn Timeline.is_running(self, core: Core) -> Bool { @threads[core] is :running | :roused }
 
-fn Timeline.rest(edit self, core: Core, nanos: Int) { @stop(core, :asleep(@time + nanos)) }
+fn Timeline.sleep(edit self, core: Core, nanos: Int) { @stop(core, :asleep(@time + nanos)) }
 
 fn Timeline.pause(edit self, core: Core, nanos: Int) { @stop(core, :pausing(@time + nanos)) }
 
