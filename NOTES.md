@@ -22,7 +22,6 @@
 - A thread waits from when it has finished joining the queues until it starts to give up. One that joins
   while a handoff is under way may miss that handoff, but no later one. One that's handed the lock as it
   times out takes its turn.
-- A thread that times out loses its place, but its group keeps its own in the queues above.
 - A group with nobody waiting outside it goes on past its limit. Those turns still count, so it
   yields at the first handoff after someone comes.
 - Only threads go passive, never groups. A passive thread is served at once if its queue is empty.
@@ -46,8 +45,7 @@
   the same starts whichever kind takes it. A run of lines wraps around at the end of its region.
 
 ### `tune`
-- A percentile is the nearest rank. A wait that equals the target meets it. Without `--percentile`,
-  every wait has to.
+- A percentile is the nearest rank. A wait that equals the target meets it.
 - "The least data" is the least transfer cost, and not the fewest lines moved.
 - The plain queue is listed first, and then limits in rising order, with the outermost changing slowest.
   Of two rows that tie, for the recommendation or for `closest`, the one listed first is chosen.

@@ -1,13 +1,28 @@
 # Locks That Stay Nearby
 
-`nearby` is a workbench for cohort locks. You describe a machine's sockets, clusters and cores, and a
-workload. Real threads then run through a tree of queue locks that prefer nearby successors, while a
-model follows which caches have each line. It shows how much data movement each fairness limit saves,
-and recommends the limits that move the least within your waiting target.
+`nearby` helps you choose the fairness limits of a cohort lock. You describe a machine and a workload,
+and say how long a thread may wait. It tries many limits, and recommends those that move the least data
+between caches within that target.
 
-Build it with `stet release -o out/nearby`.
+## What a cohort lock is
+On a large server, handing a lock to a distant core drags the data that it protects along with it, one
+cache line at a time. A plain queue lock serves threads in the order that they came, so it pays that cost
+often. A cohort lock groups the cores, by cluster and by socket for instance, and prefers to hand the lock
+to a waiter in the same group, so that the data stays nearby.
 
-## Try it
+That makes the other groups wait longer. So each level of groups has a *limit*, which is the most turns
+in a row that one group may take while a thread outside it waits. A *turn* is one thread's holding the lock
+once. Loose limits tend to move less data, and tight ones keep waits short. The lock can also put a group's
+surplus waiters on a *passive list*, and rotate them back in, so that a few cores keep the data among them.
+
+`nearby` runs real threads through such a lock, on a simulated machine whose model follows which caches
+have each line. One choice of limits and passive list is a *setting*, and one run of the workload is a *trial*.
+
+## Find the best limits
+Build the program with `stet release -o out/nearby`. The file
+[examples/two-sockets.json](examples/two-sockets.json) describes two sockets, each with two clusters of
+eight cores. This command asks for 99% of the waits to be within 25,000 ns. It tries limits of 1, 16 and 64 at
+each level, with no passive lists.
 ```
 $ out/nearby tune examples/two-sockets.json --wait-ns 25000 --percentile 99 --try-limits 1,16,64 --no-passive
 setting         socket moves  cluster moves  core moves    cost ns   saved  timeouts  p99 ns  longest ns  target
@@ -27,30 +42,53 @@ cost         1,344,852 ns, which saves 73.8% of a plain queue's
 waiting      p99 21,455 ns, within 25,000
 longest      21,714 ns
 ```
-`--limits 64,16` lets a socket take 64 turns in a row, and a cluster 16, while anyone outside it waits.
-A starved thread has just one long wait, which a percentile can hide. So below the 100th, `tune` also
-shows the longest wait of any turn. That plays no part in its choice.
+Each row is a setting. It shows how many lines moved to another socket, cluster or core, what those moves
+cost, and how much that saves over a plain queue. The recommendation, `--limits 64,16`, lets a socket take 64
+turns in a row, and a cluster 16. `--limits 64,64` costs less, but its waits miss the target.
 
-```
-out/nearby run examples/two-sockets.json --limits 64,16 --active 2 --rotate 32 --trace order.csv
-out/nearby stress examples/two-sockets.json --limits 3,2 --active 2
-```
-- **`tune`** tries a plain queue and a grid of settings. It exits with 1 if none met the target. On a
-  machine of up to four levels, counting the cores, it tries every combination of `--try-limits`. That would
-  take too long on a deeper one, so there it tries no inner limit above an outer one, and may miss the cheapest.
-- **`run`** tries one setting. With `--active 2`, two threads queue in each innermost group, and the
-  rest go on its passive list. `--rotate 32` lets the eldest of those in after at most 32 turns.
-- **`stress`** drops the model, and races real timeouts against handoffs as fast as it can.
-- **`--seeds N`** gives each setting of `run` or `tune` N trials: see [Several seeds](#several-seeds).
-- **`--trace`** saves the recorded order as CSV: each turn's core, times, cost and lines written.
+To try your own machine, copy that file and edit it, as [The description](#the-description) explains. Before you
+rely on an answer, read [How a result can mislead](#how-a-result-can-mislead).
 
+## What's proved, and what's only tested
+The compiler proves these for every input:
+- Only one thread holds the lock, even when waiters time out during a handoff.
+- No group exceeds its limit while a thread outside it waits, if that thread was already waiting when the
+  last turn ended.
+- The moves and their costs are exactly those of the recorded reads and writes.
+- The recommended setting met the target in each of its trials, and no tried setting that did so cost less.
+
+The lock's proofs cover its single steps, in any order. It's only tested that real threads string those steps
+together correctly, sleep and wake when they should, and prefer their neighbors. Reading the flags, choosing
+the settings to try, timing the waits and printing the reports are only tested too, and so is the rule that
+a trial repeats exactly. [The proofs and tests in full](#the-proofs-and-tests-in-full) has the whole list.
+
+## The commands
 Each command has `--help`. Bad input exits with 2, output that was lost with 3, and a run that can't
 get memory or file descriptors with 102.
 
+**`tune`** tries a plain queue and a grid of settings, and exits with 1 if none met the target. Without
+`--percentile`, every wait has to be within the target. On a machine of up to four levels, counting the cores,
+it tries every combination of `--try-limits`. That would take too long on a deeper one, so there it tries no
+inner limit above an outer one, and may miss the cheapest.
+
+**`run`** tries one setting, and gives the same numbers as that setting's row in `tune`.
+```
+out/nearby run examples/two-sockets.json --limits 64,16 --active 2 --rotate 32 --trace order.csv
+```
+With `--active 2`, two threads queue in each innermost group, and the rest go on its passive list. With
+`--rotate 32`, the eldest of those is let in after at most 32 turns of its own group. Other groups'
+turns don't count, so far more than 32 may go by in all. `--trace`, which `tune` takes too, saves the recorded
+order as CSV, with each turn's core, times, cost and lines written.
+
+**`stress`** drops the model, and races real timeouts against handoffs as fast as it can.
+```
+out/nearby stress examples/two-sockets.json --limits 3,2 --active 2
+```
+
 ## The description
-See [examples/two-sockets.json](examples/two-sockets.json). `machine` lists levels from the outside
-in, and ends with the cores. Each has a `name`, a `count` within the level above, and `transfer_ns`,
-the time to move a line between two of them. The `workload` has:
+A description is a JSON file with a `machine` and a `workload`. The machine lists its levels from the outside
+in, and ends with the cores. Each level has a `name`, a `count` within the level above, and `transfer_ns`,
+which is the time to move a line between two of them. The workload has these fields:
 
 | Field | Meaning |
 |-|-|
@@ -60,29 +98,70 @@ the time to move a line between two of them. The `workload` has:
 | `data` | regions of `lines`, of which each turn writes `touched` in a row, from a random start |
 | `patience_ns` | optional: an attempt times out after this, and the thread thinks and tries again |
 | `cores` | optional: the cores that run a thread, if not all |
-| `kinds` | optional, in place of `cores`: see below |
+| `kinds` | optional, in place of `cores`: see [Kinds of thread](#kinds-of-thread) |
 | `seed` | optional: picks the pauses, the lines, and the order of threads that ask at once |
 
-Times are the simulated machine's: its clock moves only when every thread is asleep, so the host's
-size and load don't distort them. The same description and flags always give the same report and trace,
-and each row of `tune` has the numbers that `run` gives for that setting. If a turn ends just as a
-waiter's patience runs out, the handoff comes first ([NOTES.md](NOTES.md) has the order of all ties),
-so only `stress` races the two.
+Times are the simulated machine's. Its clock moves only when every thread is asleep, so the host's size and
+load don't distort them, and the same description and flags always give the same report and trace. If a turn
+ends just as a waiter's patience runs out, the handoff comes first, so only `stress` races the two.
+[NOTES.md](NOTES.md) has the order of all ties, and the other fine points.
 
-Each trial starts with empty caches, and a line's first touch is free, so a short trial of a large region
-looks too good. If more than a tenth of the recommended setting's reads and writes were first touches, `tune`
-ends with a `warning` that counts them. Raise `turns` until it goes away, since more seeds won't help.
+Each trial starts with empty caches, and a line's first touch is free. After that, several cores may have a
+copy of it. A read moves it from the nearest, unless the core has one. A write pays for one move from the
+farthest other copy, and leaves only its own.
 
-A machine has at most 256 cores, and each thread takes two file descriptors. On four
-real cores, a million turns of 256 threads took 26 s and 203 MB. The record takes 17 bytes for each
-read or write, and `tune` holds two settings' records at once. Each timeout is played out too, so a run
-is slow if `patience_ns` is far below the waits. A move looks at every copy of its line, so 30 million
-reads of lines that 255 cores share took 31 s.
+## Kinds of thread
+Threads can differ in their work, and in how long they may wait. The workload in
+[examples/kinds.json](examples/kinds.json) has two regions, and these kinds:
+```json
+"kinds": [
+  { "name": "update", "cores": [0, 4], "hold_ns": 300 },
+  { "name": "lookup", "cores": [1, 2, 3, 5, 6], "data": [{ "write": 1 }, { "read": 6 }] },
+  { "name": "net", "cores": [7], "think_ns": 2000, "wait_ns": 10000 }
+]
+```
+
+| Field | Meaning |
+|-|-|
+| `name` | unique, of ASCII letters, digits, `-` or `_` |
+| `cores` | one or more, in no other kind. Only the kinds' cores run threads |
+| `hold_ns`, `think_ns`, `patience_ns` | optional: these replace the workload's |
+| `wait_ns` | optional: this replaces `--wait-ns` |
+| `data` | optional: for each region, a turn reads `read` lines in a row and writes the next `write`. Both default to 0. Without `data`, it writes `touched` |
+
+All kinds share the workload's `turns`, and readers hold the lock alone too.
+
+`tune` holds each kind to its own target, so give a thread its own kind if the others' waits could hide
+its starving. A kind that had no turn misses.
+```
+$ out/nearby tune examples/kinds.json --wait-ns 25000 --percentile 99 --no-passive
+setting      socket moves  core moves    cost ns  saved  timeouts  update turns  lookup turns  net turns  update p99 ns  lookup p99 ns  net p99 ns  longest ns  target
+plain queue        36,474      28,329  4,716,828   0.0%         0         2,578         6,468        954          4,817          5,448       4,874       6,134     met
+--limits 1         40,596      24,529  5,165,868  -9.5%         0         2,577         6,405      1,018          5,095          5,735       5,040       6,159     met
+--limits 4         33,720      31,408  4,423,296   6.2%         0         2,522         6,375      1,103          4,658          5,204       4,674       5,774     met
+--limits 16        15,714      43,069  2,402,508  49.1%         0         2,612         6,799        589          8,440          8,749       8,808       9,888     met
+--limits 64         5,280      48,397  1,214,364  74.3%         0         2,556         7,060        384         17,755         18,429      18,977      20,166  missed
+
+recommended  --limits 16
+cost         2,402,508 ns, which saves 49.1% of a plain queue's
+waiting      update p99 8,440 ns, within 25,000
+waiting      lookup p99 8,749 ns, within 25,000
+waiting      net p99 8,808 ns, within 10,000
+longest      9,888 ns
+```
+
+`run examples/kinds.json --limits 16` ends with this table. A trace gains the columns `reads` and `kind`.
+```
+kind    threads  turns  timeouts    cost ns  median ns  p99 ns  longest ns
+update        2  2,612         0  1,023,300        522   8,440       9,066
+lookup        5  6,799         0  1,145,892      1,008   8,749       9,888
+net           1    589         0    233,316      5,632   8,808       9,069
+```
 
 ## Several seeds
 A busy plain queue keeps the order that it started in, so one seed can mislead. On the two-socket
 example, `--limits 4,4` saves 18.4% with seed 7 and loses 15.0% with seed 6. `--seeds N`, from 1 to 100,
-tries each setting with the description's seed and each of the next N − 1.
+has `run` or `tune` try each setting with the description's seed and each of the next N − 1.
 ```
 $ out/nearby tune examples/two-sockets.json --wait-ns 25000 --percentile 99 --try-limits 4,16 --no-passive --seeds 10
 seeds 1 to 10, taken together
@@ -108,65 +187,40 @@ that it shows are within the target, and it names the first seed that missed, as
 If every row missed, `closest` is the one whose greatest excess in any one trial is least, and its
 `waiting` lines give each kind's worst trial.
 
-Above one seed, `--trace` is refused. The caps of 100 million turns and 2^32 reads and writes apply to a
-setting's trials together, and all their records are held at once: 100 seeds of 10,000 turns on 256
-threads took 40 s and 242 MB.
+A trace is of one trial, so `--trace` is refused with more than one seed.
 
-## Kinds of thread
-Threads can differ in their work, and in how long they may wait. The workload in
-[examples/kinds.json](examples/kinds.json) has two regions, and these kinds:
-```json
-"kinds": [
-  { "name": "update", "cores": [0, 4], "hold_ns": 300 },
-  { "name": "lookup", "cores": [1, 2, 3, 5, 6], "data": [{ "write": 1 }, { "read": 6 }] },
-  { "name": "net", "cores": [7], "think_ns": 2000, "wait_ns": 10000 }
-]
-```
+## How a result can mislead
+- **A percentile can hide a starved thread,** which has just one long wait. So below the 100th, `tune` also
+  shows the longest wait of any turn. That plays no part in its choice.
+- **A setting can meet a target only because the trial ends.** On the two-socket example, the longest wait under
+  `--limits 10000,10000` is 1,832,085 ns in 10,000 turns, and 5,497,863 ns in 100,000. If a wait lasts for most
+  of a trial, raise `turns` and see whether it grows.
+- **A short trial of a large region looks too good,** since first touches are free. If they were more than a tenth
+  of the recommended setting's reads and writes, `tune` ends with a `warning` that counts them. Raise `turns`
+  until it goes away, since more seeds won't help.
+- **With kinds, `saved` can compare different work.** A setting changes how many of the turns each kind gets, so
+  it looks cheap if it gives more to a kind that moves little, and dear if it gives it fewer. Check that two
+  rows' `turns` columns are alike before you compare their costs. The recommendation goes by the total cost,
+  and doesn't allow for this.
+- **No limit protects a thread across its timeouts.** One that times out loses its place and starts again, so
+  with a short `patience_ns` it can starve under any setting. The reports count all its attempts as one wait.
+- **A group whose waiters have all timed out can still cut another group's run short,** because it keeps its
+  place in the queues above. The lock may then travel further than it had to.
 
-| Field | Meaning |
-|-|-|
-| `name` | unique, of ASCII letters, digits, `-` or `_` |
-| `cores` | one or more, in no other kind. Only the kinds' cores run threads |
-| `hold_ns`, `think_ns`, `patience_ns` | optional: these replace the workload's |
-| `wait_ns` | optional: this replaces `--wait-ns` |
-| `data` | optional: for each region, a turn reads `read` lines in a row and writes the next `write`. Both default to 0. Without `data`, it writes `touched` |
+## Size, time and memory
+A machine has at most 256 cores, and each thread takes two file descriptors. A setting's trials together may
+have at most 100 million turns, and 2^32 reads and writes.
 
-All kinds share the workload's `turns`, and readers hold the lock alone too. Several cores may have a
-copy of a line. A read moves it from the nearest, unless the core has one. A write pays for one move
-from the farthest other copy, and leaves only its own.
+On four real cores, a million turns of 256 threads took 26 s and 203 MB. Each timeout is played out too, so a run
+is slow if `patience_ns` is far below the waits. A move looks at every copy of its line, so 30 million
+reads of lines that 255 cores share took 31 s.
 
-`tune` holds each kind to its own target, so give a thread its own kind if the others' waits could hide
-its starving. A kind that had no turn misses.
-```
-$ out/nearby tune examples/kinds.json --wait-ns 25000 --percentile 99 --no-passive
-setting      socket moves  core moves    cost ns  saved  timeouts  update turns  lookup turns  net turns  update p99 ns  lookup p99 ns  net p99 ns  longest ns  target
-plain queue        36,474      28,329  4,716,828   0.0%         0         2,578         6,468        954          4,817          5,448       4,874       6,134     met
---limits 1         40,596      24,529  5,165,868  -9.5%         0         2,577         6,405      1,018          5,095          5,735       5,040       6,159     met
---limits 4         33,720      31,408  4,423,296   6.2%         0         2,522         6,375      1,103          4,658          5,204       4,674       5,774     met
---limits 16        15,714      43,069  2,402,508  49.1%         0         2,612         6,799        589          8,440          8,749       8,808       9,888     met
---limits 64         5,280      48,397  1,214,364  74.3%         0         2,556         7,060        384         17,755         18,429      18,977      20,166  missed
+The record of a trial takes 17 bytes for each read or write. That leaves out the caches, which grow with the
+number of lines that are touched: ten million writes took 564 MB in a region of 2^32 lines, and 173 MB in one of
+1,000. All of a setting's records are held at once, so 100 seeds of 10,000 turns on 256 threads took 40 s
+and 242 MB. `tune` holds two settings' records at a time.
 
-recommended  --limits 16
-cost         2,402,508 ns, which saves 49.1% of a plain queue's
-waiting      update p99 8,440 ns, within 25,000
-waiting      lookup p99 8,749 ns, within 25,000
-waiting      net p99 8,808 ns, within 10,000
-longest      9,888 ns
-```
-A setting also changes how many of the turns each kind gets, and a turn of one kind may move far more
-data than another's. So `saved` can compare different work: a setting looks cheap if it gives more turns to
-a kind that moves little, and dear if it gives it fewer. Check that two rows' `turns` columns are alike before
-you compare their costs. The recommendation goes by the total cost, and doesn't allow for this.
-
-`run examples/kinds.json --limits 16` ends with this table. A trace gains the columns `reads` and `kind`.
-```
-kind    threads  turns  timeouts    cost ns  median ns  p99 ns  longest ns
-update        2  2,612         0  1,023,300        522   8,440       9,066
-lookup        5  6,799         0  1,145,892      1,008   8,749       9,888
-net           1    589         0    233,316      5,632   8,808       9,069
-```
-
-## What's proved, and what's tested
+## The proofs and tests in full
 **Proved of the lock,** for any tree, any setting and any order of the threads' steps, with timeouts
 at any moment (src/interleaving.stet):
 - Only one thread holds the lock.
@@ -180,9 +234,7 @@ at any moment (src/interleaving.stet):
   n × (`--rotate` + 1) turns, where n is the length of the line that it found, counting itself.
   Without a passive list, they finish at most n.
 
-In these rules, a wait is one attempt. A thread that times out loses its place, and starts again. The
-reports count all its attempts as one wait, and nothing bounds that: a thread with a short
-`patience_ns` can starve under any setting.
+In these rules, a wait is one attempt. Nothing bounds a wait across its timeouts.
 
 These proofs run the lock's own code one step at a time, and rely on each queue's latch to make a
 step atomic. They don't cover the loop that strings steps into a `join` or a `release`, or sleeping
@@ -190,7 +242,7 @@ and waking. Nor do they say that no step panics, or that neighbors are preferred
 tested. A handoff has no bound on its steps: threads that keep joining, and giving up just before the
 lock reaches them, can keep it from a waiter. That can't happen on the simulated clock.
 
-**Proved of the reports**
+**Proved of the reports:**
 - The counts of moved lines, each turn's cost and the total are exactly those of the recorded reads and
   writes. Each is recorded under its turn's core, and a turn has as many of each as its kind says.
 - Each thread is of one kind. A kind's turns, timeouts and cost are those of its own threads, and the
@@ -229,20 +281,25 @@ the lock, and no group exceeds its limit while a thread outside it waits. It's p
 tell the referee of each wait and turn, and that it lets no turn begin that's a foul by its own
 notes. How it notes a wait or the end of a turn is only tested.
 
-**Tested**
-- The lock's steps, in every order for three or four threads, and in random orders for up to 256, on
+**Tested:**
+- The lock's steps are tried in every order for three or four threads, and in random orders for up to 256, on
   trees of up to 8 levels or 64 groups in a queue. The random runs also check both bounds on waiting,
   and that turns keep coming.
-- test/stress.sh races up to 256 real threads, and fails unless each run had timeouts.
 - The host's order of threads changes nothing in a record, and ties are settled as in a plain model
   that has no threads.
-- test/audit.py works out the reported costs, waits and timeouts again from real runs' traces, and
-  checks the pauses, the lines, the limits and both bounds on waiting there. It also checks that
-  `tune` gives the same bytes on one processor as on all, and that `run` agrees with each row. It does
-  all of that both with kinds and without.
-- test/reports.py works out the reports of `run` and `tune` with `--seeds` again, from a separate run and
-  trace for each seed. It does that for every cell and line of `tune`, on drawn workloads and targets.
 - On machines of up to four levels, the grid has any drawn combination of limits just once.
+- test/stress.sh races up to 256 real threads, and fails unless each run had timeouts.
+- test/audit.py checks the pauses, the lines, the limits and both bounds on waiting in real runs' traces, with
+  kinds and without. It works out those runs' reports again from their traces.
+- test/reports.py works out every cell and line of `run` and `tune` again, from a separate run and trace for each
+  setting and seed, on fixed and drawn workloads and targets. It also checks that `tune` gives the same bytes
+  on one processor as on all.
 
+## Reading the code
 To read the lock, start with src/lock.stet. Each of its queues has a short latch of its own, in place
 of atomic words, so its real speed says nothing about a production lock's.
+
+src/main.stet is the command, and src/trial.stet runs the threads. For `tune`, src/grid.stet lists the settings,
+src/target.stet judges their waits, src/search.stet picks one, and src/search_report.stet prints the result.
+The tests of whole commands are in src/commands/, and the scripts' model of the reports is test/model.py.
+To run every check, use `stet prove --thorough`, and then `stet test --thorough --scripts`.
